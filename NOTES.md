@@ -1,0 +1,27 @@
+# Notes
+
+## Open questions about the spec
+- **What did a recipient "last acknowledge" if they acknowledge packages out of order?** We go by the
+  time of the acknowledgment. Someone who acknowledges revision B, and then an older package with
+  revision A, is reported as holding A, since a false alarm costs less than a missed one. The line
+  says that they acknowledged the replacement too. It goes once they acknowledge a newer package
+  with that sheet's current revision.
+- **Who "wrote" a revision?** The account that registered it. The service can't tell if a drafter
+  registers a colleague's work, or if one person has two accounts. So only the administrator makes
+  accounts and gives roles.
+- **Which is a revision's "replacement" after several approvals?** The sheet's current revision. A
+  recipient who holds A and was sent B hasn't been sent the replacement once C is approved.
+
+## Rules that must always hold
+1. Only a sheet's current approved revision goes out, even if an approval and a transmittal arrive
+   at the same moment.
+2. Approving a revision supersedes that sheet's earlier ones, and they never become current again.
+3. Nobody checks a revision that they wrote, whatever roles they hold.
+4. An issued transmittal never changes, so an acknowledgment always shows the exact set that was
+   accepted.
+5. Recipients see and acknowledge only their own packages, and nobody sees a project that they
+   aren't in.
+6. The manager's report has everyone who last acknowledged a revision that's now superseded, and
+   nobody else, and says truly whether they were sent its replacement.
+
+## Other rules
