@@ -2,7 +2,7 @@
 // functions, and the library adds the owner's condition, so a handler can't forget it.
 
 import keys
-import sql
+import sql { Row }
 import server/auth
 import server/http { Staff }
 import server/row_ids { Id }
@@ -14,13 +14,20 @@ import server/tables
 pub type Admin = Staff<Text>
 pub const admin_rank = 1
 
-// The administrator's token is a setting.
+data TokenOwner is Row { id: Int }
+
+// The administrator's token is a setting. Every other is stored, as its hash.
 pub fn sign_in(request: http.SignInRequest, admin_token: keys.Key) -> auth.SignIn<Text> {
   proof = auth.verify_key("ADMIN_TOKEN", request.bearer(), admin_token) catch e {
     return auth.key_unavailable(e)
   }
 
-  auth.by_proof(proof, admin_rank)
+  if proof is not none { return auth.by_proof(proof, admin_rank) }
+
+  auth.by_hash(request.bearer(), hash => {
+    owner = Accounts.whole().find_by_token<TokenOwner>("token_hash", hash) else return :unknown
+    :found("{owner.id}", 0)
+  })
 }
 
 // ## Accounts

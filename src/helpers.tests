@@ -1,4 +1,5 @@
 // Starts the real server beside an empty database, on a simulated network and clock.
+import json
 import keys { FakeKeys }
 import server/db { Schema }
 import server/scenarios { TestClient, as_user }
@@ -20,3 +21,11 @@ pub fn with_token(name: Str, token: Str) -> TestClient {
 }
 
 pub fn admin() -> TestClient { with_token("admin", admin_token) }
+
+pub data Person { id: Int, client: TestClient }
+
+pub fn add_person(name: Str) -> Person {
+  id = admin().post("/admin/accounts", json.object().put("name", name).finish()).int_at("id")
+  token = admin().post("/admin/accounts/{id}/token", "").text_at("token")
+  Person { id, client: with_token(name, token) }
+}
