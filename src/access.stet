@@ -1,12 +1,17 @@
 // Who is calling, and which rows they may reach. A statement takes each table from one of these
 // functions, and the library adds the owner's condition, so a handler can't forget it.
 
+import error
+import json { Json }
 import keys
 import sql { Row }
 import server/auth
-import server/http { Staff }
+import server/db { Tx }
+import server/http { SignedIn, Staff }
+import server/owned
 import server/row_ids { Id }
 import server/tables
+import server/verbs
 
 // ## Signing in
 
@@ -30,6 +35,46 @@ pub fn sign_in(request: http.SignInRequest, admin_token: keys.Key) -> auth.SignI
   })
 }
 
+// ## Callers in a project
+// A handler under /projects/:project takes one of these. Whoever has no role there gets 404, and
+// whoever has the wrong one gets 403.
+
+// Someone may hold any of these at once, and none implies another.
+pub data Roles is Json, Row {
+  manager: Bool = false,
+  drafter: Bool = false,
+  checker: Bool = false,
+  recipient: Bool = false,
+}
+
+pub data InProject { project: Int }
+
+check Seat { project: owned.TenantOf<Projects>, me: auth.Owner, roles: Roles }
+
+// In a change, this also locks the project until the commit. So what a handler reads of the project
+// is still true when its write is saved.
+fn take_seat(by: SignedIn<Text>, given: InProject, edit tx: Tx) -> Seat {
+  if by.role == admin_rank { fail error.not_found() }
+  (project, roles) = Members.admit_in(edit tx, by.owner(), "{given.project}")
+  if roles == (Roles {}) { fail error.not_found() }
+  Seat { project, me: by.owner(), roles }
+}
+
+// A manager, a drafter or a checker. They may read the project's whole register.
+pub check Office { seat: Seat }
+
+pub Office is verbs.Caller<Text> {
+  checks = ["office"]
+  fn admit(take by: SignedIn<Text>, given: InProject, edit tx: Tx) -> Office {
+    seat = take_seat(by, given, edit tx)
+    if not (seat.roles.manager or seat.roles.drafter or seat.roles.checker) {
+      fail error.forbidden()
+    }
+
+    Office { seat }
+  }
+}
+
 // ## Accounts
 
 pub type Accounts {}
@@ -47,3 +92,56 @@ pub Accounts is row_ids.Table {
 pub fn all_accounts(admin: Admin) -> sql.Writable<Accounts, sql.Everyone> {
   Accounts.whole().for_staff(admin)
 }
+
+pub data AccountName is Row { id: Id<Accounts>, name: Text }
+
+pub fn member_names(office: Office) -> sql.Rows<AccountName> {
+  Accounts.readable_of_members(Members.members_of(office.seat.project))
+}
+
+// ## Projects and their members
+
+pub type Projects {}
+pub Projects is auth.TenantKind { name = "project" }
+
+Projects is tables.OfTenant {
+  Tenant = Projects
+  name = "project"
+  tenant_column = "id"
+}
+
+pub Projects is row_ids.Table {
+  Key = Int
+  fn column() -> row_ids.Column { Projects.whole().ids_in("id") }
+}
+
+pub type Members {}
+
+Members is tables.OfTenant {
+  Tenant = Projects
+  name = "member"
+  tenant_column = "project_id"
+}
+
+// This has no `admits_if`, which would also hide the names of people who have left.
+Members is tables.Admits {
+  Row = Roles
+  member_column = "account_id"
+}
+
+pub fn all_projects(admin: Admin) -> sql.Writable<Projects, sql.Everyone> {
+  Projects.whole().for_staff(admin)
+}
+
+pub fn all_members(admin: Admin) -> sql.Writable<Members, sql.Everyone> {
+  Members.whole().for_staff(admin)
+}
+
+pub fn own_projects(user: SignedIn<Text>) -> sql.Rows<Projects> {
+  if user.role == admin_rank { fail error.forbidden() }
+  held = Members.rows_naming(user.owner()).where("manager or drafter or checker or recipient")
+  Projects.readable_in(Members.tenants_of(user.owner()))
+    .where("id in (select member.project_id from {held})")
+}
+
+pub fn members(office: Office) -> sql.Rows<Members> { Members.readable(office.seat.project) }

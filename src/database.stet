@@ -20,5 +20,22 @@ pub Migrations is db.Schema {
           token_hash bytea unique)
         """,
     ),
+    // A member's row is never deleted, since the project's history refers to it. Someone who has
+    // left has no roles.
+    db.step(
+      "create_project",
+      """
+        create table project (id bigserial primary key, name text not null);
+        create table member (
+          project_id bigint not null references project,
+          account_id bigint not null references account,
+          manager boolean not null,
+          drafter boolean not null,
+          checker boolean not null,
+          recipient boolean not null,
+          primary key (project_id, account_id));
+        create index member_by_account on member (account_id, project_id)
+        """,
+    ),
   ]
 }

@@ -2,8 +2,9 @@
 import json
 import keys { FakeKeys }
 import server/db { Schema }
-import server/scenarios { TestClient, as_user }
+import server/scenarios { Reply, TestClient, as_user }
 import server/test_db
+import ./access { Roles }
 import ./database
 import ./main
 
@@ -29,3 +30,24 @@ pub fn add_person(name: Str) -> Person {
   token = admin().post("/admin/accounts/{id}/token", "").text_at("token")
   Person { id, client: with_token(name, token) }
 }
+
+pub fn add_project(name: Str) -> Int {
+  admin().post("/admin/projects", json.object().put("name", name).finish()).int_at("id")
+}
+
+pub fn set_roles(project: Int, person: Person, roles: Roles) {
+  reply = admin().put("/admin/projects/{project}/members/{person.id}", json.encode(roles))
+  expect reply.status() == 204
+}
+
+// A person at work in one project. Their paths are relative to it.
+pub data Member { person: Person, project: Int }
+
+pub fn add_member(project: Int, name: Str, roles: Roles) -> Member {
+  person = add_person(name)
+  set_roles(project, person, roles)
+  Member { person, project }
+}
+
+pub fn Member.id(self) -> Int { @person.id }
+pub fn Member.get(self, path: Str) -> Reply { @person.client.get("/projects/{@project}{path}") }

@@ -11,9 +11,11 @@ import server/http
 import ./access
 import ./accounts
 import ./database
+import ./projects
 
 fn add_routes(edit router: http.Router<Text>) {
   accounts.add_routes(edit router)
+  projects.add_routes(edit router)
   router.health("/healthz", () => true)
 }
 
@@ -32,9 +34,10 @@ fn main() {
   // Check the settings first, since a migration can't be undone.
   http_config.validate(host)
 
-  // Transactions behave as if they ran one at a time, across all copies of the server. So what a
-  // handler has checked is still true when it commits.
-  var opened = db.open_from_settings(db.all_serializable())
+  // At this level, admitting a member to a change locks their project, so its changes take turns
+  // across all copies of the server. Serializable wouldn't do: it lets a transmittal of the old
+  // revision be saved after the approval of the new one has been answered.
+  var opened = db.open_from_settings(db.all_read_committed())
   opened.migrate<database.Migrations>()
 
   // Up to four cores serve requests. They share what's created above, and the database's
