@@ -75,6 +75,17 @@ pub Office is verbs.Caller<Text> {
   }
 }
 
+pub check Drafter { pub readonly office: Office }
+
+pub Drafter is verbs.Caller<Text> {
+  checks = ["drafter"]
+  fn admit(take by: SignedIn<Text>, given: InProject, edit tx: Tx) -> Drafter {
+    seat = take_seat(by, given, edit tx)
+    if not seat.roles.drafter { fail error.forbidden() }
+    Drafter { office: Office { seat } }
+  }
+}
+
 // ## Accounts
 
 pub type Accounts {}
@@ -145,3 +156,24 @@ pub fn own_projects(user: SignedIn<Text>) -> sql.Rows<Projects> {
 }
 
 pub fn members(office: Office) -> sql.Rows<Members> { Members.readable(office.seat.project) }
+
+// ## The register
+
+pub type Sheets {}
+
+Sheets is tables.OfTenant {
+  Tenant = Projects
+  name = "sheet"
+  tenant_column = "project_id"
+}
+
+pub Sheets is row_ids.Table {
+  Key = Int
+  fn column() -> row_ids.Column { Sheets.whole().ids_in("id") }
+}
+
+pub fn sheets(office: Office) -> sql.Rows<Sheets> { Sheets.readable(office.seat.project) }
+
+pub fn new_sheets(drafter: Drafter) -> sql.Writable<Sheets> {
+  Sheets.writable(drafter.office.seat.project)
+}

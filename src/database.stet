@@ -1,5 +1,6 @@
 // The tables, and the rules that the database itself keeps.
 import server/db
+import server/db_rules
 import server/idempotency_sql
 
 pub type Migrations {}
@@ -37,5 +38,20 @@ pub Migrations is db.Schema {
         create index member_by_account on member (account_id, project_id)
         """,
     ),
+    db.step(
+      "create_sheet",
+      """
+        create table sheet (
+          id bigserial primary key,
+          project_id bigint not null references project,
+          number text not null,
+          title text not null,
+          unique (project_id, id),
+          unique (project_id, number))
+        """,
+    ),
+
+    // A transmittal shows its sheets' numbers and titles, so those can't change either.
+    db_rules.on_update("sheet_is_final", "sheet", "false"),
   ]
 }

@@ -7,3 +7,11 @@ pub type Paging = owned.Wanted<200>
 
 pub type Name = Text
   where it.char_count() <= 200 and not unicode.trim(it).is_empty(), "must be 1 to 200 characters"
+
+// There's one way to spell a code, so "a-101" and "A-101 " can't become sheets beside "A-101".
+fn is_code(text: Str) -> Bool {
+  not text.is_empty() and text.bytes.all(c => c is 'A'..='Z' | '0'..='9' | '-' | '.' | '_')
+}
+
+pub type SheetNumber = Text
+  where it.size <= 64 and is_code(it), "must be 1 to 64 of A-Z, 0-9, '-', '.' and '_'"

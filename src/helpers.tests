@@ -51,3 +51,28 @@ pub fn add_member(project: Int, name: Str, roles: Roles) -> Member {
 
 pub fn Member.id(self) -> Int { @person.id }
 pub fn Member.get(self, path: Str) -> Reply { @person.client.get("/projects/{@project}{path}") }
+
+pub fn Member.post(self, path: Str, body: Str) -> Reply {
+  @person.client.post("/projects/{@project}{path}", body)
+}
+
+pub fn Member.add_sheet(self, number: Str) -> Reply {
+  @post(
+    "/sheets",
+    json.object().put("number", number).put("title", "{@person.client.name}'s plan").finish(),
+  )
+}
+
+// A project with one person in each role, and a second recipient.
+pub data Team { manager: Member, drafter: Member, checker: Member, rae: Member, sam: Member }
+
+pub fn add_team(name: Str = "bridge") -> Team {
+  project = add_project(name)
+  Team {
+    manager: add_member(project, "{name}-max", Roles { manager: true }),
+    drafter: add_member(project, "{name}-dee", Roles { drafter: true }),
+    checker: add_member(project, "{name}-cho", Roles { checker: true }),
+    rae: add_member(project, "{name}-rae", Roles { recipient: true }),
+    sam: add_member(project, "{name}-sam", Roles { recipient: true }),
+  }
+}

@@ -12,10 +12,12 @@ import ./access
 import ./accounts
 import ./database
 import ./projects
+import ./sheets
 
 fn add_routes(edit router: http.Router<Text>) {
   accounts.add_routes(edit router)
   projects.add_routes(edit router)
+  sheets.add_routes(edit router)
   router.health("/healthz", () => true)
 }
 
