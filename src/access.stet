@@ -177,3 +177,24 @@ pub fn sheets(office: Office) -> sql.Rows<Sheets> { Sheets.readable(office.seat.
 pub fn new_sheets(drafter: Drafter) -> sql.Writable<Sheets> {
   Sheets.writable(drafter.office.seat.project)
 }
+
+pub type Revisions {}
+
+Revisions is tables.OfAuthor {
+  Tenant = Projects
+  name = "revision"
+  tenant_column = "project_id"
+  author_column = "author_id"
+}
+
+pub Revisions is row_ids.Table {
+  Key = Int
+  fn column() -> row_ids.Column { Revisions.whole().ids_in("id") }
+}
+
+pub fn revisions(office: Office) -> sql.Rows<Revisions> { Revisions.readable(office.seat.project) }
+
+// A new row has the drafter as its author.
+pub fn new_revisions(drafter: Drafter) -> sql.Writable<Revisions> {
+  Revisions.mine(drafter.office.seat.project, drafter.office.seat.me)
+}

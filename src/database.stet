@@ -53,5 +53,30 @@ pub Migrations is db.Schema {
 
     // A transmittal shows its sheets' numbers and titles, so those can't change either.
     db_rules.on_update("sheet_is_final", "sheet", "false"),
+    // `sequence` counts a sheet's revisions from 1, and is what "earlier" means. Times come from
+    // clock_timestamp(), since now() is from before the wait for the project's lock.
+    db.step(
+      "create_revision",
+      """
+        create table revision (
+          id bigserial primary key,
+          project_id bigint not null,
+          sheet_id bigint not null,
+          sequence bigint not null,
+          label text not null,
+          description text not null,
+          file_location text not null,
+          file_sha256 text not null,
+          author_id bigint not null,
+          registered_at timestamptz not null default clock_timestamp(),
+          unique (project_id, id),
+          unique (project_id, sheet_id, sequence),
+          unique (project_id, sheet_id, label),
+          foreign key (project_id, sheet_id) references sheet (project_id, id),
+          foreign key (project_id, author_id) references member)
+        """,
+    ),
+    db_rules.on_update("revision_is_final", "revision", "false"),
+    db_rules.on_delete("revision_is_kept", "revision", "false"),
   ]
 }

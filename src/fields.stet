@@ -15,3 +15,14 @@ fn is_code(text: Str) -> Bool {
 
 pub type SheetNumber = Text
   where it.size <= 64 and is_code(it), "must be 1 to 64 of A-Z, 0-9, '-', '.' and '_'"
+
+pub type Label = Text
+  where it.size <= 16 and is_code(it), "must be 1 to 16 of A-Z, 0-9, '-', '.' and '_'"
+
+pub type Remark = Text where it.char_count() <= 2000, "must be at most 2000 characters"
+
+pub type FileLocation = Text
+  where it.char_count() <= 2000 and not unicode.trim(it).is_empty(), "must be 1 to 2000 characters"
+
+pub type Sha256 = Text
+  where it.size == 64 and it.bytes.all(c => c is '0'..='9' | 'a'..='f'), "must be 64 of 0-9 and a-f"

@@ -1,6 +1,8 @@
 // Starts the real server beside an empty database, on a simulated network and clock.
+import codec
 import json
 import keys { FakeKeys }
+import sha256
 import server/db { Schema }
 import server/scenarios { Reply, TestClient, as_user }
 import server/test_db
@@ -61,6 +63,15 @@ pub fn Member.add_sheet(self, number: Str) -> Reply {
     "/sheets",
     json.object().put("number", number).put("title", "{@person.client.name}'s plan").finish(),
   )
+}
+
+pub fn Member.register(self, sheet: Int, label: Str) -> Reply {
+  location = "vault/{@person.client.name}/{sheet}-{label}.pdf"
+  body = json.object()
+    .put("label", label)
+    .put("file_location", location)
+    .put("file_sha256", codec.hex(sha256.sha256(location)))
+  @post("/sheets/{sheet}/revisions", body.finish())
 }
 
 // A project with one person in each role, and a second recipient.

@@ -12,12 +12,14 @@ import ./access
 import ./accounts
 import ./database
 import ./projects
+import ./revisions
 import ./sheets
 
 fn add_routes(edit router: http.Router<Text>) {
   accounts.add_routes(edit router)
   projects.add_routes(edit router)
   sheets.add_routes(edit router)
+  revisions.add_routes(edit router)
   router.health("/healthz", () => true)
 }
 
