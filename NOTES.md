@@ -25,3 +25,8 @@
    nobody else, and says truly whether they were sent its replacement.
 
 ## Other rules
+- A sheet's revisions are ordered by when they were registered, and not by their labels.
+- An approval supersedes every earlier revision of the sheet, even one that's unchecked or rejected.
+  An unchecked one can then no longer be checked. A rejection supersedes nothing.
+- A revision is checked once. To overturn a verdict, register a new revision.
+- Sheets, revisions and checks can't be edited or deleted.

@@ -8,3 +8,6 @@ limits src/main.stet
   // One file says which rows a statement can reach. Plain SQL can reach any.
   only src/access may use server/tables
   nobody may use db.unchecked
+
+  // Each of these writes has a rule, which the one module proves.
+  only src/checks may use src/access.new_checks

@@ -86,6 +86,18 @@ pub Drafter is verbs.Caller<Text> {
   }
 }
 
+pub check Checker { pub readonly office: Office, pub readonly id: Int }
+
+pub Checker is verbs.Caller<Text> {
+  checks = ["checker"]
+  fn admit(take by: SignedIn<Text>, given: InProject, edit tx: Tx) -> Checker {
+    seat = take_seat(by, given, edit tx)
+    if not seat.roles.checker { fail error.forbidden() }
+    id = seat.me.id.to_int() else panic("sign_in gives a member their account's number")
+    Checker { office: Office { seat }, id }
+  }
+}
+
 // ## Accounts
 
 pub type Accounts {}
@@ -197,4 +209,19 @@ pub fn revisions(office: Office) -> sql.Rows<Revisions> { Revisions.readable(off
 // A new row has the drafter as its author.
 pub fn new_revisions(drafter: Drafter) -> sql.Writable<Revisions> {
   Revisions.mine(drafter.office.seat.project, drafter.office.seat.me)
+}
+
+pub type Checks {}
+
+Checks is tables.OfAuthor {
+  Tenant = Projects
+  name = "revision_check"
+  tenant_column = "project_id"
+  author_column = "checker_id"
+}
+
+pub fn checks(office: Office) -> sql.Rows<Checks> { Checks.readable(office.seat.project) }
+
+pub fn new_checks(checker: Checker) -> sql.Writable<Checks> {
+  Checks.mine(checker.office.seat.project, checker.office.seat.me)
 }

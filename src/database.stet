@@ -78,5 +78,27 @@ pub Migrations is db.Schema {
     ),
     db_rules.on_update("revision_is_final", "revision", "false"),
     db_rules.on_delete("revision_is_kept", "revision", "false"),
+    db.step(
+      "create_revision_check",
+      """
+        create table revision_check (
+          project_id bigint not null,
+          revision_id bigint not null,
+          verdict text not null check (verdict in ('approved', 'rejected')),
+          comment text not null,
+          checker_id bigint not null,
+          checked_at timestamptz not null default clock_timestamp(),
+          primary key (project_id, revision_id),
+          foreign key (project_id, revision_id) references revision (project_id, id),
+          foreign key (project_id, checker_id) references member)
+        """,
+    ),
+    db_rules.on_insert(
+      "check_is_independent",
+      "revision_check",
+      "new.checker_id <> (select author_id from revision where id = new.revision_id)",
+    ),
+    db_rules.on_update("check_is_final", "revision_check", "false"),
+    db_rules.on_delete("check_is_kept", "revision_check", "false"),
   ]
 }

@@ -3,6 +3,7 @@ import codec
 import json
 import keys { FakeKeys }
 import sha256
+import sql
 import server/db { Schema }
 import server/scenarios { Reply, TestClient, as_user }
 import server/test_db
@@ -74,6 +75,10 @@ pub fn Member.register(self, sheet: Int, label: Str) -> Reply {
   @post("/sheets/{sheet}/revisions", body.finish())
 }
 
+pub fn Member.decide(self, revision: Int, verdict: Str) -> Reply {
+  @post("/revisions/{revision}/check", json.object().put("verdict", verdict).finish())
+}
+
 // A project with one person in each role, and a second recipient.
 pub data Team { manager: Member, drafter: Member, checker: Member, rae: Member, sam: Member }
 
@@ -86,4 +91,13 @@ pub fn add_team(name: Str = "bridge") -> Team {
     rae: add_member(project, "{name}-rae", Roles { recipient: true }),
     sam: add_member(project, "{name}-sam", Roles { recipient: true }),
   }
+}
+
+// Sends a statement straight to the database, as a faulty route or another program might.
+pub fn database_accepts(statement: Sql) -> Bool {
+  with db.Pool = db.new_pool(), db.Db = test_db.of_scene() {
+    db.transaction(tx => tx.execute(db.unchecked(statement))) catch _ { return false }
+  }
+
+  true
 }

@@ -10,6 +10,7 @@ import server/db { Db }
 import server/http
 import ./access
 import ./accounts
+import ./checks
 import ./database
 import ./projects
 import ./revisions
@@ -20,6 +21,7 @@ fn add_routes(edit router: http.Router<Text>) {
   projects.add_routes(edit router)
   sheets.add_routes(edit router)
   revisions.add_routes(edit router)
+  checks.add_routes(edit router)
   router.health("/healthz", () => true)
 }
 

@@ -7,14 +7,16 @@ import server/db { Page, Tx }
 import server/http { Created }
 import server/row_ids { Id }
 import server/verbs { Verbs }
-import ./access { Accounts, Drafter, Office, Revisions, Sheets }
+import ./access { Drafter, Office, Revisions, Sheets }
 import ./fields { FileLocation, Label, Paging, Remark, Sha256 }
+import ./rules { Standing, Status, Verdict }
 import ./sheets
 
 pub fn add_routes(edit router: http.Router<Text>) {
   router.change("POST /projects/:project/sheets/:sheet/revisions", register)
   router.query("GET /projects/:project/sheets/:sheet/revisions", list_history)
   router.query("GET /projects/:project/revisions/:revision", show_revision)
+  router.query("GET /projects/:project/pending-revisions", list_pending)
 }
 
 data NewRevision is Json {
@@ -24,16 +26,69 @@ data NewRevision is Json {
   file_sha256: Sha256,
 }
 
-data Revision is Json, Row {
-  id: Id<Revisions>,
-  sheet_id: Id<Sheets>,
-  sequence: Int,
+pub data Stored is Row {
+  standing: Standing,
   label: Text,
   description: Text,
   file_location: Text,
   file_sha256: Text,
-  author_id: Id<Accounts>,
   registered_at: Moment,
+  checker_id: Int?,
+  comment: Text?,
+  checked_at: Moment?,
+}
+
+pub fn stored(office: Office) -> sql.Rows<Stored> {
+  """
+    select revision.id, sheet_id, author_id, sequence, verdict, current_sequence, label,
+      description, file_location, file_sha256, registered_at, checker_id, comment, checked_at
+    from {access.revisions(office)}
+    join {sheets.with_current(office)} sheet on sheet.id = revision.sheet_id
+    left join {access.checks(office)} on revision_check.revision_id = revision.id
+    """
+}
+
+// The last four are none until it has been checked.
+pub data Revision {
+  id: Id<Revisions>,
+  sheet_id: Int,
+  sequence: Int,
+  label: Text,
+  status: Status,
+  description: Text,
+  file_location: Text,
+  file_sha256: Text,
+  author_id: Int,
+  registered_at: Moment,
+  verdict: Verdict?,
+  checker_id: Int?,
+  comment: Text?,
+  checked_at: Moment?,
+}
+
+pub Revision is Json { writes_null = true }
+
+fn Stored.view(self) -> Revision {
+  Revision {
+    id: Id<Revisions>(@standing.id),
+    sheet_id: @standing.sheet_id,
+    sequence: @standing.sequence,
+    label: @label,
+    status: @standing.status(),
+    description: @description,
+    file_location: @file_location,
+    file_sha256: @file_sha256,
+    author_id: @standing.author_id,
+    registered_at: @registered_at,
+    verdict: @standing.verdict,
+    checker_id: @checker_id,
+    comment: @comment,
+    checked_at: @checked_at,
+  }
+}
+
+fn view_page(page: Page<Stored>) -> Page<Revision> {
+  Page { items: page.items.map(revision => revision.view()), next: page.next }
 }
 
 fn register(
@@ -61,9 +116,15 @@ fn register(
 
 fn list_history(office: Office, edit tx: Tx, sheet: Id<Sheets>, paging: Paging) -> Page<Revision> {
   _ = sheets.show_sheet(office, edit tx, sheet)
-  tx.page<Revision>(access.revisions(office).where("sheet_id = {sheet}"), "sequence", paging.page())
+  view_page(tx.page<Stored>(stored(office).where("sheet_id = {sheet}"), "sequence", paging.page()))
 }
 
-fn show_revision(office: Office, edit tx: Tx, revision: Id<Revisions>) -> Revision {
-  error.found(tx.find<Revision>(access.revisions(office), revision))
+// The revisions that are waiting for a check, oldest first.
+fn list_pending(office: Office, edit tx: Tx, paging: Paging) -> Page<Revision> {
+  pending = stored(office).where("verdict is null and sequence > coalesce(current_sequence, 0)")
+  view_page(tx.page<Stored>(pending, "id", paging.page()))
+}
+
+pub fn show_revision(office: Office, edit tx: Tx, revision: Id<Revisions>) -> Revision {
+  error.found(tx.find<Stored>(stored(office), revision)).view()
 }

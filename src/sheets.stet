@@ -6,7 +6,7 @@ import server/db { Page, Tx }
 import server/http { Created }
 import server/row_ids { Id }
 import server/verbs { Verbs }
-import ./access { Drafter, Office, Sheets }
+import ./access { Drafter, Office, Revisions, Sheets }
 import ./fields { Name, Paging, SheetNumber }
 
 pub fn add_routes(edit router: http.Router<Text>) {
@@ -16,20 +16,48 @@ pub fn add_routes(edit router: http.Router<Text>) {
 }
 
 data NewSheet is Json { number: SheetNumber, title: Name }
-pub data Sheet is Json, Row { id: Id<Sheets>, number: Text, title: Text }
+
+// The last three are none until a revision has been approved.
+pub data Sheet is Row {
+  id: Id<Sheets>,
+  number: Text,
+  title: Text,
+  current_revision_id: Id<Revisions>?,
+  current_sequence: Int?,
+  current_label: Text?,
+}
+
+pub Sheet is Json { writes_null = true }
+
+// Each sheet with its current revision, which is the latest that has been approved.
+pub fn with_current(office: Office) -> sql.Rows<Sheet> {
+  """
+    select sheet.id, sheet.number, sheet.title, latest.id as current_revision_id,
+      latest.sequence as current_sequence, latest.label as current_label
+    from {access.sheets(office)}
+    left join lateral (
+      select revision.id, revision.sequence, revision.label
+      from {access.revisions(office)}
+      join {access.checks(office)} on revision_check.revision_id = revision.id
+      where revision.sheet_id = sheet.id and revision_check.verdict = 'approved'
+      order by revision.sequence desc limit 1
+    ) latest on true
+    """
+}
 
 fn add_sheet(drafter: Drafter, edit tx: Tx, new: NewSheet) -> Created<Sheet> {
-  added = tx.execute_one<Sheet>("""
+  id = tx.execute_one<Id<Sheets>>("""
     insert into {access.new_sheets(drafter)} (number, title) values ({new.number}, {new.title})
-    on conflict (project_id, number) do nothing returning id, number, title
+    on conflict (project_id, number) do nothing returning id
     """)
-  Created(added else fail error.conflict("Another sheet has that number.", code: "number_taken"))
+    else fail error.conflict("Another sheet has that number.", code: "number_taken")
+  Created(show_sheet(drafter.office, edit tx, id))
 }
 
 fn list_sheets(office: Office, edit tx: Tx, paging: Paging) -> Page<Sheet> {
-  tx.page<Sheet>(access.sheets(office), "number", paging.page())
+  tx.page<Sheet>(with_current(office), "number", paging.page())
 }
 
 pub fn show_sheet(office: Office, edit tx: Tx, sheet: Id<Sheets>) -> Sheet {
-  error.found(tx.find<Sheet>(access.sheets(office), sheet))
+  error.found(tx.find<Sheet>(with_current(office), sheet))
 }

@@ -1,0 +1,85 @@
+import keys
+import tasks
+import server/scenarios
+import ./access { Roles }
+import ./helpers { Member, add_member, add_team, database_accepts, test_keys, with_server }
+
+with scenarios
+with Keys, keys.KeyChecks = test_keys()
+
+fn statuses(member: Member, sheet: Int) -> Text {
+  history = member.get("/sheets/{sheet}/revisions")
+  List.filled_by(history.int_at("items.size"), i => history.text_at("items.{i}.status")).join(" ")
+}
+
+test "an approval supersedes the sheet's earlier revisions, and a rejection doesn't" {
+  with_server(() => {
+    team = add_team()
+    sheet = team.drafter.add_sheet("S-101").int_at("id")
+    ids = ["A", "B", "C", "D", "E"].map(label => team.drafter.register(sheet, label).int_at("id"))
+    expect team.manager.get("/sheets/{sheet}").json_at("current_label") == "null"
+
+    expect team.checker.decide(ids[0], "approved").int_at("checker_id") == team.checker.id()
+    expect team.checker.decide(ids[1], "rejected").status() == 201
+    expect statuses(team.manager, sheet) == "current rejected pending pending pending"
+
+    expect team.checker.decide(ids[3], "approved").text_at("status") == "current"
+    expect statuses(team.manager, sheet) == "superseded superseded superseded current pending"
+    expect team.manager.get("/sheets/{sheet}").text_at("current_label") == "D"
+
+    expect team.checker.decide(ids[2], "approved").text_at("code") == "superseded"
+    expect team.checker.decide(ids[3], "rejected").text_at("code") == "already_checked"
+    pending = team.checker.get("/pending-revisions")
+    expect pending.int_at("items.size") == 1 and pending.text_at("items.0.label") == "E"
+  })
+}
+
+test "nobody checks a revision that they wrote, whatever roles they hold" {
+  with_server(() => {
+    team = add_team()
+    every_role = Roles { manager: true, drafter: true, checker: true, recipient: true }
+    ann = add_member(team.drafter.project, "ann", every_role)
+    sheet = ann.add_sheet("S-101").int_at("id")
+    own = ann.register(sheet, "A").int_at("id")
+    for verdict in ["approved", "rejected"] {
+      refused = ann.decide(own, verdict)
+      expect refused.status() == 403 and refused.text_at("code") == "own_revision"
+    }
+
+    for other in [team.manager, team.drafter, team.rae] {
+      expect other.decide(own, "approved").status() == 403
+    }
+
+    expect add_team("tunnel").checker.decide(own, "approved").status() == 404
+    expect statuses(ann, sheet) == "pending"
+    expect ann.decide(team.drafter.register(sheet, "B").int_at("id"), "approved").status() == 201
+  })
+}
+
+test "of two verdicts that arrive together, one stands" {
+  with_server(() => {
+    team = add_team()
+    id = team.drafter.register(team.drafter.add_sheet("S-101").int_at("id"), "A").int_at("id")
+    verdicts = ["approved", "rejected"]
+    replies = tasks.map_index(2, i => team.checker.decide(id, verdicts[i]))
+    expect replies.map(reply => reply.status()).sorted() == [201, 409]
+    expect replies.any(reply => reply.body == team.manager.get("/revisions/{id}").body)
+  })
+}
+
+test "the database refuses a check by the author, and any change to the history" {
+  with_server(() => {
+    team = add_team()
+    sheet = team.drafter.add_sheet("S-101").int_at("id")
+    for label in ["A", "B"] { _ = team.drafter.register(sheet, label) }
+    expect team.drafter.id() == 2 and team.checker.id() == 3
+
+    expect not database_accepts("insert into revision_check values (1, 1, 'approved', '', 2)")
+    expect database_accepts("insert into revision_check values (1, 1, 'approved', '', 3)")
+    expect not database_accepts("update revision_check set verdict = 'rejected'")
+    expect not database_accepts("delete from revision_check")
+    expect not database_accepts("update revision set author_id = 3")
+    expect not database_accepts("delete from revision where label = 'B'")
+    expect not database_accepts("update sheet set title = 'Another'")
+  })
+}

@@ -1,0 +1,60 @@
+// The register's decisions, on plain values. Handlers read the facts under the project's lock.
+import json { Json }
+import sql { Row }
+
+// ## A revision's status
+
+pub type Verdict = approved | rejected
+pub Verdict is Json
+pub Verdict is Row
+
+pub type Status = pending | current | rejected | superseded
+pub Status is Json
+
+// What the rules need to know of a revision. `current_sequence` is the sequence of its sheet's
+// latest approved revision, if it has one.
+pub data Standing is Row {
+  id: Int,
+  sheet_id: Int,
+  author_id: Int,
+  sequence: Int,
+  verdict: Verdict?,
+  current_sequence: Int?,
+}
+
+// A status is never stored, so an approval has no other rows to update.
+pub fn Standing.status(self) -> Status {
+  spec is_overtaken = @current_sequence is some(latest) and latest > @sequence
+  claim (result is :superseded) == is_overtaken
+  claim (result is :current) == (@verdict is some(:approved) and not is_overtaken)
+  claim (result is :pending) == (@verdict is none and not is_overtaken)
+
+  if @current_sequence is some(current) and current > @sequence { return :superseded }
+  match @verdict {
+    none => :pending
+    some(:approved) => :current
+    some(:rejected) => :rejected
+  }
+}
+
+// A sheet never has two current revisions. An approved revision is never later than the latest.
+pub proof fn one_is_current(a: Standing, b: Standing, latest: Int) {
+  require a.current_sequence == some(latest) and b.current_sequence == some(latest)
+  require if a.verdict is some(:approved) { a.sequence <= latest }
+  require if b.verdict is some(:approved) { b.sequence <= latest }
+  claim if a.status() is :current and b.status() is :current { a.sequence == b.sequence }
+}
+
+// ## Checking
+
+pub type CheckRefusal = own_revision | already_checked | superseded
+
+// A checker's other roles aren't passed in, so none of them can make an exception.
+pub fn check_refusal(revision: Standing, checker_id: Int) -> CheckRefusal? {
+  claim (result is none) == (checker_id != revision.author_id and revision.status() is :pending)
+
+  if checker_id == revision.author_id { return :own_revision }
+  if revision.verdict is not none { return :already_checked }
+  if revision.status() is :superseded { return :superseded }
+  none
+}
