@@ -30,3 +30,5 @@
   An unchecked one can then no longer be checked. A rejection supersedes nothing.
 - A revision is checked once. To overturn a verdict, register a new revision.
 - Sheets, revisions and checks can't be edited or deleted.
+- A transmittal that names any revision that isn't current, or anyone who isn't one of the project's
+  recipients, is refused whole.

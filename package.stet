@@ -11,3 +11,4 @@ limits src/main.stet
 
   // Each of these writes has a rule, which the one module proves.
   only src/checks may use src/access.new_checks
+  only src/transmittals may use src/access.new_items

@@ -225,3 +225,83 @@ pub fn checks(office: Office) -> sql.Rows<Checks> { Checks.readable(office.seat.
 pub fn new_checks(checker: Checker) -> sql.Writable<Checks> {
   Checks.mine(checker.office.seat.project, checker.office.seat.me)
 }
+
+// ## Transmittals
+
+pub type Transmittals {}
+
+Transmittals is tables.OfAuthor {
+  Tenant = Projects
+  name = "transmittal"
+  tenant_column = "project_id"
+  author_column = "issued_by"
+}
+
+pub Transmittals is row_ids.Table {
+  Key = Int
+  fn column() -> row_ids.Column { Transmittals.whole().ids_in("id") }
+}
+
+// A transmittal has an item for each revision in it, and a delivery for each recipient.
+pub type Items {}
+
+Items is tables.OfTenant {
+  Tenant = Projects
+  name = "item"
+  tenant_column = "project_id"
+}
+
+pub type Deliveries {}
+
+Deliveries is tables.OfTenant {
+  Tenant = Projects
+  name = "delivery"
+  tenant_column = "project_id"
+}
+
+pub fn transmittals(office: Office) -> sql.Rows<Transmittals> {
+  Transmittals.readable(office.seat.project)
+}
+
+pub fn deliveries(office: Office) -> sql.Rows<Deliveries> {
+  Deliveries.readable(office.seat.project)
+}
+
+// All that a package says of a revision.
+pub data Item is Json, Row {
+  revision_id: Id<Revisions>,
+  sheet_number: Text,
+  sheet_title: Text,
+  label: Text,
+  file_location: Text,
+  file_sha256: Text,
+}
+
+fn described(seat: Seat, items: sql.Rows<Items>) -> sql.Rows<Item> {
+  """
+    select item.revision_id, sheet.number as sheet_number, sheet.title as sheet_title,
+      revision.label, revision.file_location, revision.file_sha256
+    from {items}
+    join {Sheets.readable(seat.project)} on sheet.id = item.sheet_id
+    join {Revisions.readable(seat.project)} on revision.id = item.revision_id
+    """
+}
+
+pub fn contents(office: Office, transmittal: Id<Transmittals>) -> sql.Rows<Item> {
+  described(
+    office.seat,
+    Items.readable(office.seat.project).where("transmittal_id = {transmittal}"),
+  )
+}
+
+pub fn new_transmittals(drafter: Drafter) -> sql.Writable<Transmittals> {
+  Transmittals.mine(drafter.office.seat.project, drafter.office.seat.me)
+}
+
+pub fn new_items(drafter: Drafter) -> sql.Writable<Items> {
+  Items.writable(drafter.office.seat.project)
+}
+
+pub fn new_deliveries(drafter: Drafter) -> sql.Writable<Deliveries> {
+  Deliveries.writable(drafter.office.seat.project)
+}

@@ -100,5 +100,76 @@ pub Migrations is db.Schema {
     ),
     db_rules.on_update("check_is_final", "revision_check", "false"),
     db_rules.on_delete("check_is_kept", "revision_check", "false"),
+    db.step(
+      "create_transmittal",
+      """
+        create table transmittal (
+          id bigserial primary key,
+          project_id bigint not null,
+          number bigint not null,
+          subject text not null,
+          note text not null,
+          item_count bigint not null check (item_count > 0),
+          recipient_count bigint not null check (recipient_count > 0),
+          issued_by bigint not null,
+          issued_at timestamptz not null default clock_timestamp(),
+          unique (project_id, id),
+          unique (project_id, number),
+          foreign key (project_id, issued_by) references member);
+        alter table revision add unique (project_id, sheet_id, id);
+        create table item (
+          project_id bigint not null,
+          transmittal_id bigint not null,
+          sheet_id bigint not null,
+          revision_id bigint not null,
+          primary key (project_id, transmittal_id, sheet_id),
+          foreign key (project_id, transmittal_id) references transmittal (project_id, id),
+          foreign key (project_id, sheet_id, revision_id)
+            references revision (project_id, sheet_id, id));
+        create index item_by_revision on item (project_id, revision_id, transmittal_id);
+        create table delivery (
+          project_id bigint not null,
+          transmittal_id bigint not null,
+          recipient_id bigint not null,
+          primary key (project_id, transmittal_id, recipient_id),
+          foreign key (project_id, transmittal_id) references transmittal (project_id, id),
+          foreign key (project_id, recipient_id) references member);
+        create index delivery_by_recipient on delivery (project_id, recipient_id, transmittal_id)
+        """,
+    ),
+    db_rules.on_insert(
+      "item_is_current",
+      "item",
+      """
+        new.revision_id = (
+          select revision.id from revision
+          join revision_check on revision_check.project_id = revision.project_id
+            and revision_check.revision_id = revision.id
+          where revision.project_id = new.project_id and revision.sheet_id = new.sheet_id
+            and revision_check.verdict = 'approved'
+          order by revision.sequence desc limit 1)
+        """,
+    ),
+
+    // No row of a transmittal can be changed or removed, and its counts leave no room to add one.
+    db_rules.on_update("transmittal_is_final", "transmittal", "false"),
+    db_rules.on_delete("transmittal_is_kept", "transmittal", "false"),
+    db_rules.on_update("item_is_final", "item", "false"),
+    db_rules.on_delete("item_is_kept", "item", "false"),
+    db_rules.on_update("delivery_is_final", "delivery", "false"),
+    db_rules.on_delete("delivery_is_kept", "delivery", "false"),
+    db_rules.always(
+      "transmittal_is_whole",
+      "transmittal",
+      """
+        item_count = (
+          select count(*) from item
+          where project_id = transmittal.project_id and transmittal_id = transmittal.id)
+        and recipient_count = (
+          select count(*) from delivery
+          where project_id = transmittal.project_id and transmittal_id = transmittal.id)
+        """,
+    ),
+    db_rules.on_update("account_keeps_its_name", "account", "new.name = old.name"),
   ]
 }

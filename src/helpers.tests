@@ -79,6 +79,14 @@ pub fn Member.decide(self, revision: Int, verdict: Str) -> Reply {
   @post("/revisions/{revision}/check", json.object().put("verdict", verdict).finish())
 }
 
+pub fn Member.issue(self, revisions: [Int], recipients: [Int]) -> Reply {
+  body = json.object()
+    .put("subject", "From {@person.client.name}")
+    .put("revision_ids", revisions)
+    .put("recipient_ids", recipients)
+  @post("/transmittals", body.finish())
+}
+
 // A project with one person in each role, and a second recipient.
 pub data Team { manager: Member, drafter: Member, checker: Member, rae: Member, sam: Member }
 
@@ -91,6 +99,13 @@ pub fn add_team(name: Str = "bridge") -> Team {
     rae: add_member(project, "{name}-rae", Roles { recipient: true }),
     sam: add_member(project, "{name}-sam", Roles { recipient: true }),
   }
+}
+
+// Registers a revision, has it approved, and returns its id.
+pub fn Team.release(self, sheet: Int, label: Str) -> Int {
+  id = @drafter.register(sheet, label).int_at("id")
+  expect @checker.decide(id, "approved").status() == 201
+  id
 }
 
 // Sends a statement straight to the database, as a faulty route or another program might.

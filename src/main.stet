@@ -15,6 +15,7 @@ import ./database
 import ./projects
 import ./revisions
 import ./sheets
+import ./transmittals
 
 fn add_routes(edit router: http.Router<Text>) {
   accounts.add_routes(edit router)
@@ -22,6 +23,7 @@ fn add_routes(edit router: http.Router<Text>) {
   sheets.add_routes(edit router)
   revisions.add_routes(edit router)
   checks.add_routes(edit router)
+  transmittals.add_routes(edit router)
   router.health("/healthz", () => true)
 }
 

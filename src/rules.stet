@@ -58,3 +58,26 @@ pub fn check_refusal(revision: Standing, checker_id: Int) -> CheckRefusal? {
   if revision.status() is :superseded { return :superseded }
   none
 }
+
+// ## Issuing
+
+pub type IssueRefusal = unknown(Int) | not_current(Int)
+
+pub spec fn are_all_current(ids: [Int], revisions: [Standing]) -> Bool {
+  every id in ids {
+    any revision in revisions { revision.id == id and revision.status() is :current }
+  }
+}
+
+// `found` has those of the `wanted` revisions that are in the project. One that can't go out stops
+// the whole transmittal, since a package with a sheet missing isn't what the drafter asked to send.
+pub fn issue_refusal(wanted: [Int], found: [Standing]) -> IssueRefusal? {
+  claim (result is none) == are_all_current(wanted, found)
+
+  for id in wanted {
+    if found.any(revision => revision.id == id and revision.status() is :current) { continue }
+    return if found.any(revision => revision.id == id) { :not_current(id) } else { :unknown(id) }
+  }
+
+  none
+}

@@ -1,0 +1,120 @@
+// Drafters issue transmittals. One is saved whole in a single change, and no route edits it.
+import error
+import format
+import json { Json }
+import sql { Row }
+import server/db { Page, Tx }
+import server/http { Created }
+import server/row
+import server/row_ids { Id }
+import server/verbs { Verbs }
+import ./access { Accounts, Drafter, Item, Office, Transmittals }
+import ./fields { Name, Paging, RecipientIds, Remark, RevisionIds }
+import ./revisions
+import ./rules { IssueRefusal, Standing }
+
+pub fn add_routes(edit router: http.Router<Text>) {
+  router.change("POST /projects/:project/transmittals", issue)
+  router.query("GET /projects/:project/transmittals", list_transmittals)
+  router.query("GET /projects/:project/transmittals/:transmittal", show_transmittal)
+}
+
+data NewTransmittal is Json {
+  subject: Name,
+  note: Remark = "",
+  revision_ids: RevisionIds,
+  recipient_ids: RecipientIds,
+}
+
+// A transmittal's cover sheet.
+pub data Cover is Json, Row {
+  id: Id<Transmittals>,
+  number: Int,
+  subject: Text,
+  note: Text,
+  issued_by: Int,
+  issued_at: Moment,
+}
+
+// The drafter holds the project's lock, so no approval can come between this check and the commit.
+fn issue(drafter: Drafter, edit tx: Tx, new: NewTransmittal) -> Created<Cover> {
+  check_recipients(drafter.office, edit tx, new.recipient_ids)
+  found = tx.all<Standing>("""
+    select id, sheet_id, author_id, sequence, verdict, current_sequence
+    from {revisions.stored(drafter.office)} revision where id = any({new.revision_ids})
+    """)
+  if rules.issue_refusal(new.revision_ids, found) is some(refusal) { fail error_for(refusal) }
+  Created(save_transmittal(drafter, edit tx, new, found))
+}
+
+fn check_recipients(office: Office, edit tx: Tx, ids: [Int]) {
+  known = tx.all<Int>(
+    "select account_id from {access.members(office)} where recipient and account_id = any({ids})"
+  )
+  if ids.first_where(id => not known.has(id)) is some(id) {
+    fail error.new(422, "Account {id} isn't a recipient in this project.", code: "not_a_recipient")
+  }
+}
+
+fn error_for(refusal: IssueRefusal) -> error.Error {
+  match refusal {
+    :unknown(id) => error.new(422, "This project has no revision {id}.", code: "unknown_revision")
+    :not_current(id) =>
+      error.conflict("Revision {id} isn't its sheet's current approved one.", code: "not_current")
+  }
+}
+
+fn save_transmittal(
+  drafter: Drafter,
+  edit tx: Tx,
+  new: NewTransmittal,
+  found: [Standing],
+) -> Cover {
+  proved require rules.are_all_current(new.revision_ids, found)
+
+  last = tx.one<Int>(
+    "select number from {access.transmittals(drafter.office)} order by number desc limit 1"
+  ) else 0
+  cover = row.required(tx.execute_one<Cover>("""
+    insert into {access.new_transmittals(drafter)}
+      (number, subject, note, item_count, recipient_count)
+    values
+      ({last + 1}, {new.subject}, {new.note}, {new.revision_ids.size}, {new.recipient_ids.size})
+    returning id, number, subject, note, issued_by, issued_at
+    """))
+  tx.execute("""
+    insert into {access.new_items(drafter)} (transmittal_id, sheet_id, revision_id)
+    select {cover.id}, revision.sheet_id, revision.id from {access.revisions(drafter.office)}
+    where revision.id = any({new.revision_ids})
+    """)
+  tx.execute("""
+    insert into {access.new_deliveries(drafter)} (transmittal_id, recipient_id)
+    select {cover.id}, unnest({new.recipient_ids}::bigint[])
+    """)
+  cover
+}
+
+fn list_transmittals(office: Office, edit tx: Tx, paging: Paging) -> Page<Cover> {
+  tx.page<Cover>(access.transmittals(office), "number desc", paging.page())
+}
+
+data Addressee is Json, Row { id: Id<Accounts>, name: Text }
+
+// This has nothing that can change, such as a revision's status or who has acknowledged.
+data Transmittal is Json {
+  cover: format.Flat<Cover>,
+  items: List<Item>,
+  recipients: List<Addressee>,
+}
+
+fn show_transmittal(office: Office, edit tx: Tx, transmittal: Id<Transmittals>) -> Transmittal {
+  cover = error.found(tx.find<Cover>(access.transmittals(office), transmittal))
+  items =
+    tx.all<Item>("select * from {access.contents(office, transmittal)} item order by sheet_number")
+  recipients = tx.all<Addressee>("""
+    select person.id, person.name from {access.deliveries(office)}
+    join {access.member_names(office)} person on person.id = delivery.recipient_id
+    where delivery.transmittal_id = {transmittal} order by person.id
+    """)
+  Transmittal { cover: format.Flat(cover), items, recipients }
+}

@@ -1,0 +1,109 @@
+import keys
+import server/scenarios
+import ./helpers { add_team, database_accepts, test_keys, with_server }
+
+with scenarios
+with Keys, keys.KeyChecks = test_keys()
+
+test "only a sheet's current approved revision goes out" {
+  with_server(() => {
+    team = add_team()
+    (drafter, to) = (team.drafter, [team.rae.id()])
+    sheet = drafter.add_sheet("S-101").int_at("id")
+    (superseded, current) = (team.release(sheet, "A"), team.release(sheet, "B"))
+    rejected = drafter.register(sheet, "C").int_at("id")
+    expect team.checker.decide(rejected, "rejected").status() == 201
+    pending = drafter.register(sheet, "D").int_at("id")
+
+    for id in [superseded, rejected, pending] {
+      refused = drafter.issue([current, id], to)
+      expect refused.status() == 409 and refused.text_at("code") == "not_current"
+      expect refused.text_at("error").starts_with("Revision {id} ")
+    }
+
+    expect drafter.get("/transmittals").int_at("items.size") == 0
+    expect drafter.issue([current], to).int_at("number") == 1
+    expect drafter.issue([current], to).int_at("number") == 2
+  })
+}
+
+test "a drafter issues the project's own revisions to its own recipients, each named once" {
+  with_server(() => {
+    (team, other) = (add_team(), add_team("tunnel"))
+    (drafter, rae) = (team.drafter, team.rae.id())
+    own = team.release(drafter.add_sheet("S-101").int_at("id"), "A")
+    foreign = other.release(other.drafter.add_sheet("S-101").int_at("id"), "A")
+
+    for member in [team.manager, team.checker, team.rae] {
+      expect member.issue([own], [rae]).status() == 403
+    }
+
+    expect drafter.issue([own, foreign], [rae]).text_at("code") == "unknown_revision"
+    for id in [other.rae.id(), team.checker.id(), 999] {
+      expect drafter.issue([own], [rae, id]).text_at("code") == "not_a_recipient"
+    }
+
+    expect drafter.issue([], [rae]).status() == 400 and drafter.issue([own], []).status() == 400
+    expect drafter.issue([own, own], [rae]).status() == 400
+    expect drafter.issue([own], [rae, rae]).status() == 400
+  })
+}
+
+test "a transmittal reads the same after its revisions are superseded and its recipients leave" {
+  with_server(() => {
+    team = add_team()
+    sheets = ["S-102", "S-101"].map(number => team.drafter.add_sheet(number).int_at("id"))
+    ids = sheets.map(sheet => team.release(sheet, "A"))
+    path = "/transmittals/{team.drafter.issue(ids, [team.sam.id(), team.rae.id()]).int_at("id")}"
+    issued = team.manager.get(path)
+    expect issued.int_at("items.size") == 2 and issued.int_at("items.0.revision_id") == ids[1]
+    expect issued.json_at("recipients")
+      == `[{"id":4,"name":"bridge-rae"},{"id":5,"name":"bridge-sam"}]`
+
+    _ = team.release(sheets[0], "B")
+    helpers.set_roles(team.sam.project, team.sam.person, access.Roles {})
+    expect team.manager.get(path).body == issued.body
+  })
+}
+
+test "the database refuses any change to an issued transmittal" {
+  with_server(() => {
+    team = add_team()
+    ids = ["S-1", "S-2"].map(
+      number => team.release(team.drafter.add_sheet(number).int_at("id"), "A")
+    )
+    expect team.drafter.issue([ids[0]], [team.rae.id()]).status() == 201
+
+    expect not database_accepts("update transmittal set note = 'corrected'")
+    expect not database_accepts("update item set sheet_id = 2, revision_id = 2")
+    expect not database_accepts("update delivery set recipient_id = 5")
+    expect not database_accepts("update account set name = 'Someone else'")
+    expect not database_accepts("insert into item values (1, 1, 2, 2)")
+    expect not database_accepts("insert into delivery values (1, 1, 5)")
+    expect not database_accepts(
+      "with gone as (delete from item) insert into item values (1, 1, 2, 2)"
+    )
+    expect not database_accepts(
+      "with gone as (delete from delivery) insert into delivery values (1, 1, 5)"
+    )
+  })
+}
+
+fn database_issues(revision: Int) -> Bool {
+  database_accepts("""
+    with cover as (insert into transmittal values (9, 1, 1, 'Plans', '', 1, 1, 2)),
+      sent as (insert into delivery values (1, 9, 4))
+    insert into item values (1, 9, 1, {revision})
+    """)
+}
+
+test "the database refuses to issue a revision that isn't current" {
+  with_server(() => {
+    team = add_team()
+    sheet = team.drafter.add_sheet("S-101").int_at("id")
+    expect not database_issues(team.drafter.register(sheet, "A").int_at("id"))
+    (superseded, current) = (team.release(sheet, "B"), team.release(sheet, "C"))
+    expect not database_issues(superseded)
+    expect database_issues(current)
+  })
+}
