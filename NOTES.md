@@ -32,3 +32,8 @@
 - Sheets, revisions and checks can't be edited or deleted.
 - A transmittal that names any revision that isn't current, or anyone who isn't one of the project's
   recipients, is refused whole.
+- A package is acknowledged whole, and can be even after its revisions are superseded. Acknowledging
+  it again changes nothing, and the first time stands.
+- A recipient isn't shown who else was sent a package, or any revision's status.
+- Someone whose roles are taken away loses their access, even to packages that they were sent. They
+  stay in the project's history and its list of members.

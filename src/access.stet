@@ -51,6 +51,10 @@ pub data InProject { project: Int }
 
 check Seat { project: owned.TenantOf<Projects>, me: auth.Owner, roles: Roles }
 
+fn Seat.account_id(self) -> Int {
+  @me.id.to_int() else panic("sign_in gives a member their account's number")
+}
+
 // In a change, this also locks the project until the commit. So what a handler reads of the project
 // is still true when its write is saved.
 fn take_seat(by: SignedIn<Text>, given: InProject, edit tx: Tx) -> Seat {
@@ -93,8 +97,20 @@ pub Checker is verbs.Caller<Text> {
   fn admit(take by: SignedIn<Text>, given: InProject, edit tx: Tx) -> Checker {
     seat = take_seat(by, given, edit tx)
     if not seat.roles.checker { fail error.forbidden() }
-    id = seat.me.id.to_int() else panic("sign_in gives a member their account's number")
+    id = seat.account_id()
     Checker { office: Office { seat }, id }
+  }
+}
+
+// This holds no Office, so it reaches only the functions under "A recipient's own packages".
+pub check Recipient { seat: Seat }
+
+pub Recipient is verbs.Caller<Text> {
+  checks = ["recipient"]
+  fn admit(take by: SignedIn<Text>, given: InProject, edit tx: Tx) -> Recipient {
+    seat = take_seat(by, given, edit tx)
+    if not seat.roles.recipient { fail error.forbidden() }
+    Recipient { seat }
   }
 }
 
@@ -304,4 +320,39 @@ pub fn new_items(drafter: Drafter) -> sql.Writable<Items> {
 
 pub fn new_deliveries(drafter: Drafter) -> sql.Writable<Deliveries> {
   Deliveries.writable(drafter.office.seat.project)
+}
+
+pub type Acknowledgments {}
+
+Acknowledgments is tables.OfAuthor {
+  Tenant = Projects
+  name = "acknowledgment"
+  tenant_column = "project_id"
+  author_column = "recipient_id"
+}
+
+pub fn acknowledgments(office: Office) -> sql.Rows<Acknowledgments> {
+  Acknowledgments.readable(office.seat.project)
+}
+
+// ## A recipient's own packages
+
+fn own_deliveries(recipient: Recipient) -> sql.Rows<Deliveries> {
+  Deliveries.readable(recipient.seat.project).where("recipient_id = {recipient.seat.account_id()}")
+}
+
+pub fn own_transmittals(recipient: Recipient) -> sql.Rows<Transmittals> {
+  Transmittals.readable(recipient.seat.project)
+    .where("id in (select delivery.transmittal_id from {own_deliveries(recipient)})")
+}
+
+pub fn own_contents(recipient: Recipient, transmittal: Id<Transmittals>) -> sql.Rows<Item> {
+  items = Items.readable(recipient.seat.project)
+    .where("transmittal_id = {transmittal}")
+    .where("transmittal_id in (select delivery.transmittal_id from {own_deliveries(recipient)})")
+  described(recipient.seat, items)
+}
+
+pub fn own_acknowledgments(recipient: Recipient) -> sql.Writable<Acknowledgments> {
+  Acknowledgments.mine(recipient.seat.project, recipient.seat.me)
 }

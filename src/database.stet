@@ -171,5 +171,23 @@ pub Migrations is db.Schema {
         """,
     ),
     db_rules.on_update("account_keeps_its_name", "account", "new.name = old.name"),
+
+    // Each is added under its project's lock, so a project's ids are in the order of its commits.
+    db.step(
+      "create_acknowledgment",
+      """
+        create table acknowledgment (
+          id bigserial primary key,
+          project_id bigint not null,
+          transmittal_id bigint not null,
+          recipient_id bigint not null,
+          acknowledged_at timestamptz not null default clock_timestamp(),
+          unique (project_id, transmittal_id, recipient_id),
+          foreign key (project_id, transmittal_id, recipient_id) references delivery);
+        create index acknowledgment_by_recipient on acknowledgment (project_id, recipient_id, id)
+        """,
+    ),
+    db_rules.on_update("acknowledgment_is_final", "acknowledgment", "false"),
+    db_rules.on_delete("acknowledgment_is_kept", "acknowledgment", "false"),
   ]
 }

@@ -87,6 +87,10 @@ pub fn Member.issue(self, revisions: [Int], recipients: [Int]) -> Reply {
   @post("/transmittals", body.finish())
 }
 
+pub fn Member.acknowledge(self, transmittal: Int) -> Reply {
+  @post("/inbox/{transmittal}/acknowledgment", "")
+}
+
 // A project with one person in each role, and a second recipient.
 pub data Team { manager: Member, drafter: Member, checker: Member, rae: Member, sam: Member }
 

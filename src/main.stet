@@ -10,6 +10,7 @@ import server/db { Db }
 import server/http
 import ./access
 import ./accounts
+import ./acknowledgments
 import ./checks
 import ./database
 import ./projects
@@ -24,6 +25,7 @@ fn add_routes(edit router: http.Router<Text>) {
   revisions.add_routes(edit router)
   checks.add_routes(edit router)
   transmittals.add_routes(edit router)
+  acknowledgments.add_routes(edit router)
   router.health("/healthz", () => true)
 }
 

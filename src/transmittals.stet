@@ -109,12 +109,15 @@ data Transmittal is Json {
 
 fn show_transmittal(office: Office, edit tx: Tx, transmittal: Id<Transmittals>) -> Transmittal {
   cover = error.found(tx.find<Cover>(access.transmittals(office), transmittal))
-  items =
-    tx.all<Item>("select * from {access.contents(office, transmittal)} item order by sheet_number")
+  items = in_order(edit tx, access.contents(office, transmittal))
   recipients = tx.all<Addressee>("""
     select person.id, person.name from {access.deliveries(office)}
     join {access.member_names(office)} person on person.id = delivery.recipient_id
     where delivery.transmittal_id = {transmittal} order by person.id
     """)
   Transmittal { cover: format.Flat(cover), items, recipients }
+}
+
+pub fn in_order(edit tx: Tx, items: sql.Rows<Item>) -> List<Item> {
+  tx.all<Item>("select * from {items} item order by sheet_number")
 }
