@@ -36,4 +36,5 @@
   it again changes nothing, and the first time stands.
 - A recipient isn't shown who else was sent a package, or any revision's status.
 - Someone whose roles are taken away loses their access, even to packages that they were sent. They
-  stay in the project's history and its list of members.
+  stay in the project's history, its list of members and the manager's report.
+- Someone who was sent a sheet and never acknowledged any revision of it isn't in that report.

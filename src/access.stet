@@ -102,6 +102,17 @@ pub Checker is verbs.Caller<Text> {
   }
 }
 
+pub check Manager { pub readonly office: Office }
+
+pub Manager is verbs.Caller<Text> {
+  checks = ["manager"]
+  fn admit(take by: SignedIn<Text>, given: InProject, edit tx: Tx) -> Manager {
+    seat = take_seat(by, given, edit tx)
+    if not seat.roles.manager { fail error.forbidden() }
+    Manager { office: Office { seat } }
+  }
+}
+
 // This holds no Office, so it reaches only the functions under "A recipient's own packages".
 pub check Recipient { seat: Seat }
 
@@ -279,6 +290,8 @@ pub fn transmittals(office: Office) -> sql.Rows<Transmittals> {
   Transmittals.readable(office.seat.project)
 }
 
+pub fn items(office: Office) -> sql.Rows<Items> { Items.readable(office.seat.project) }
+
 pub fn deliveries(office: Office) -> sql.Rows<Deliveries> {
   Deliveries.readable(office.seat.project)
 }
@@ -293,21 +306,18 @@ pub data Item is Json, Row {
   file_sha256: Text,
 }
 
-fn described(seat: Seat, items: sql.Rows<Items>) -> sql.Rows<Item> {
+fn described(seat: Seat, chosen: sql.Rows<Items>) -> sql.Rows<Item> {
   """
     select item.revision_id, sheet.number as sheet_number, sheet.title as sheet_title,
       revision.label, revision.file_location, revision.file_sha256
-    from {items}
+    from {chosen}
     join {Sheets.readable(seat.project)} on sheet.id = item.sheet_id
     join {Revisions.readable(seat.project)} on revision.id = item.revision_id
     """
 }
 
 pub fn contents(office: Office, transmittal: Id<Transmittals>) -> sql.Rows<Item> {
-  described(
-    office.seat,
-    Items.readable(office.seat.project).where("transmittal_id = {transmittal}"),
-  )
+  described(office.seat, items(office).where("transmittal_id = {transmittal}"))
 }
 
 pub fn new_transmittals(drafter: Drafter) -> sql.Writable<Transmittals> {
@@ -347,10 +357,10 @@ pub fn own_transmittals(recipient: Recipient) -> sql.Rows<Transmittals> {
 }
 
 pub fn own_contents(recipient: Recipient, transmittal: Id<Transmittals>) -> sql.Rows<Item> {
-  items = Items.readable(recipient.seat.project)
+  chosen = Items.readable(recipient.seat.project)
     .where("transmittal_id = {transmittal}")
     .where("transmittal_id in (select delivery.transmittal_id from {own_deliveries(recipient)})")
-  described(recipient.seat, items)
+  described(recipient.seat, chosen)
 }
 
 pub fn own_acknowledgments(recipient: Recipient) -> sql.Writable<Acknowledgments> {

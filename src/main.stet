@@ -14,6 +14,7 @@ import ./acknowledgments
 import ./checks
 import ./database
 import ./projects
+import ./report
 import ./revisions
 import ./sheets
 import ./transmittals
@@ -26,6 +27,7 @@ fn add_routes(edit router: http.Router<Text>) {
   checks.add_routes(edit router)
   transmittals.add_routes(edit router)
   acknowledgments.add_routes(edit router)
+  report.add_routes(edit router)
   router.health("/healthz", () => true)
 }
 

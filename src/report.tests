@@ -1,0 +1,94 @@
+import keys
+import server/scenarios
+import ./access { Roles }
+import ./helpers { Team, add_team, set_roles, test_keys, with_server }
+
+with scenarios
+with Keys, keys.KeyChecks = test_keys()
+
+const path: Str = "/superseded-acknowledgments"
+
+// Reads the report a line at a time, so that paging is tested too.
+fn report(team: Team) -> List<Text> {
+  var found = List<Text>(), after = ""
+  loop {
+    page = team.manager.get("{path}?limit=1&after={after}")
+    if page.int_at("items.size") == 0 { return found }
+    names = ["recipient_name", "sheet_number", "label", "replacement_label"]
+    var line = names.map(name => page.text_at("items.0.{name}")).join(" ")
+    if page.json_at("items.0.replacement_sent") == "true" { line.add(" sent") }
+    if page.json_at("items.0.replacement_acknowledged") == "true" { line.add(" acknowledged") }
+    found.push(line)
+    if not page.contains(`"next"`) { return found }
+    after = page.text_at("next")
+  }
+}
+
+fn send(team: Team, revisions: [Int], to: [Int]) -> Int {
+  team.drafter.issue(revisions, to).int_at("id")
+}
+
+test "the report follows a replacement from its approval to its acknowledgment" {
+  with_server(() => {
+    team = add_team("x")
+    sheet = team.drafter.add_sheet("S-1").int_at("id")
+    first = send(team, [team.release(sheet, "A")], [team.rae.id(), team.sam.id()])
+    _ = team.rae.acknowledge(first)
+    b = team.drafter.register(sheet, "B").int_at("id")
+    expect report(team).is_empty()
+
+    _ = team.checker.decide(b, "approved")
+    expect report(team) == ["x-rae S-1 A B"]
+
+    _ = team.sam.acknowledge(first)
+    second = send(team, [b], [team.rae.id()])
+    expect report(team) == ["x-rae S-1 A B sent", "x-sam S-1 A B"]
+
+    // B is no longer the replacement, so having been sent it doesn't count.
+    c = team.release(sheet, "C")
+    expect report(team) == ["x-rae S-1 A C", "x-sam S-1 A C"]
+
+    _ = team.rae.acknowledge(second)
+    _ = team.sam.acknowledge(send(team, [c], [team.sam.id()]))
+    expect report(team) == ["x-rae S-1 B C"]
+
+    set_roles(team.rae.project, team.rae.person, Roles {})
+    expect report(team) == ["x-rae S-1 B C"]
+  })
+}
+
+test "a package of one sheet doesn't clear another" {
+  with_server(() => {
+    team = add_team("x")
+    sheets = ["S-1", "S-2"].map(number => team.drafter.add_sheet(number).int_at("id"))
+    _ = team.rae.acknowledge(send(team, sheets.map(sheet => team.release(sheet, "A")), [
+      team.rae.id(),
+    ]))
+    newer = sheets.map(sheet => team.release(sheet, "B"))
+    expect report(team) == ["x-rae S-1 A B", "x-rae S-2 A B"]
+
+    _ = team.rae.acknowledge(send(team, [newer[0]], [team.rae.id()]))
+    expect report(team) == ["x-rae S-2 A B"]
+  })
+}
+
+test "someone who acknowledges an older package after a newer one is reported" {
+  with_server(() => {
+    team = add_team("x")
+    sheet = team.drafter.add_sheet("S-1").int_at("id")
+    older = send(team, [team.release(sheet, "A")], [team.rae.id()])
+    b = team.release(sheet, "B")
+    for id in [send(team, [b], [team.rae.id()]), older] { _ = team.rae.acknowledge(id) }
+    expect report(team) == ["x-rae S-1 A B sent acknowledged"]
+
+    _ = team.rae.acknowledge(send(team, [b], [team.rae.id()]))
+    expect report(team).is_empty()
+  })
+}
+
+test "only a manager reads the report" {
+  with_server(() => {
+    team = add_team()
+    for other in [team.drafter, team.checker, team.rae] { expect other.get(path).status() == 403 }
+  })
+}
