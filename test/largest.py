@@ -1,0 +1,65 @@
+#!/usr/bin/env python3
+"""Sends the largest transmittal that the limits allow, with the longest text in every field."""
+import os
+import sys
+import time
+from concurrent.futures import ThreadPoolExecutor
+
+sys.path.insert(0, os.path.join(os.path.dirname(__file__), "support"))
+from register import serve
+
+SHEETS, RECIPIENTS = 1000, 200
+NAME, LONG = "📐" * 200, "📐" * 2000
+
+with serve(int(os.environ["PORT"])) as server, ThreadPoolExecutor(4) as pool:
+    def timed(token, method, path, body=None):
+        start = time.monotonic()
+        reply = server.call(token, method, project + path, body)
+        print(f"{time.monotonic() - start:6.2f} s  {method} {path[:60]}")
+        return reply
+
+    project = server.add_project(NAME)
+    _, manager = server.add_member(project, NAME, "manager")
+    _, drafter = server.add_member(project, NAME, "drafter")
+    _, checker = server.add_member(project, NAME, "checker")
+    people = [server.add_member(project, NAME, "recipient") for _ in range(RECIPIENTS)]
+
+    def add_sheet(number):
+        body = {"number": f"{number:064}", "title": NAME}
+        return server.call(drafter, "POST", f"{project}/sheets", body)["id"]
+
+    def release(sheet, label):
+        body = {"label": label, "description": LONG, "file_location": LONG, "file_sha256": "f" * 64}
+        revision = server.call(drafter, "POST", f"{project}/sheets/{sheet}/revisions", body)["id"]
+        verdict = {"verdict": "approved", "comment": LONG}
+        server.call(checker, "POST", f"{project}/revisions/{revision}/check", verdict)
+        return revision
+
+    sheets = list(pool.map(add_sheet, range(SHEETS)))
+    revisions = list(pool.map(lambda sheet: release(sheet, "A" * 16), sheets))
+    ids = [account for account, _ in people]
+    body = {"subject": NAME, "note": LONG, "revision_ids": revisions, "recipient_ids": ids}
+    for field in ["revision_ids", "recipient_ids"]:
+        too_many = {**body, field: body[field] + [0]}
+        status, reply = server.send(drafter, "POST", f"{project}/transmittals", too_many)
+        assert (status, reply["field"]) == (400, field), reply
+
+    transmittal = timed(drafter, "POST", "/transmittals", body)["id"]
+    issued = timed(manager, "GET", f"/transmittals/{transmittal}")
+    assert [item["revision_id"] for item in issued["items"]] == revisions
+    assert [person["id"] for person in issued["recipients"]] == ids
+
+    for _, token in [people[0], people[-1]]:
+        accepted = timed(token, "POST", f"/inbox/{transmittal}/acknowledgment")
+        assert accepted["items"] == issued["items"]
+    receipts = timed(manager, "GET", f"/transmittals/{transmittal}/acknowledgments")
+    assert sum(person["acknowledged_at"] is not None for person in receipts["recipients"]) == 2
+    assert len(timed(manager, "GET", "/sheets")["items"]) == 200
+    assert timed(manager, "GET", "/pending-revisions")["items"] == []
+    assert timed(manager, "GET", "/superseded-acknowledgments")["items"] == []
+
+    list(pool.map(lambda sheet: release(sheet, "B"), sheets[:150]))
+    first = timed(manager, "GET", "/superseded-acknowledgments")
+    rest = timed(manager, "GET", f"/superseded-acknowledgments?after={first['next']}")
+    lines = [(line["recipient_id"], line["sheet_id"]) for line in first["items"] + rest["items"]]
+    assert lines == [(who, sheet) for who in [ids[0], ids[-1]] for sheet in sorted(sheets[:150])]

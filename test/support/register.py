@@ -1,0 +1,65 @@
+"""Starts the built server and calls it, for the scripts in test/."""
+import contextlib
+import http.client
+import json
+import os
+import secrets
+import subprocess
+import time
+
+ADMIN = secrets.token_hex(16)
+
+
+@contextlib.contextmanager
+def serve(port):
+    settings = dict(os.environ, PORT=str(port), ADMIN_TOKEN=ADMIN)
+    with open(f"server-{port}.log", "w") as log:
+        process = subprocess.Popen([os.environ["PROGRAM"]], env=settings, stderr=log)
+    try:
+        deadline = time.monotonic() + 60
+        while not is_up(port):
+            assert process.poll() is None and time.monotonic() < deadline, open(log.name).read()
+            time.sleep(0.05)
+        yield Server(port)
+    finally:
+        process.terminate()
+        process.wait()
+
+
+def is_up(port):
+    try:
+        return Server(port).send("", "GET", "/healthz")[0] == 200
+    except OSError:
+        return False
+
+
+class Server:
+    def __init__(self, port):
+        self.port = port
+
+    def send(self, token, method, path, body=None):
+        headers = {"content-type": "application/json"}
+        if token:
+            headers["authorization"] = f"Bearer {token}"
+        sent = None if body is None else json.dumps(body, ensure_ascii=False).encode()
+        with contextlib.closing(http.client.HTTPConnection("127.0.0.1", self.port, 60)) as link:
+            link.request(method, path, sent, headers)
+            reply = link.getresponse()
+            text = reply.read()
+        is_json = "json" in reply.getheader("content-type", "")
+        return reply.status, json.loads(text) if is_json else text
+
+    def call(self, token, method, path, body=None):
+        status, reply = self.send(token, method, path, body)
+        assert 200 <= status < 300, (method, path, status, reply)
+        return reply
+
+    def add_project(self, name):
+        """Returns the project's path."""
+        return f"/projects/{self.call(ADMIN, 'POST', '/admin/projects', {'name': name})['id']}"
+
+    def add_member(self, project, name, role):
+        """Returns their id and their token."""
+        account = self.call(ADMIN, "POST", "/admin/accounts", {"name": name})["id"]
+        self.call(ADMIN, "PUT", f"/admin{project}/members/{account}", {role: True})
+        return account, self.call(ADMIN, "POST", f"/admin/accounts/{account}/token")["token"]
