@@ -14,7 +14,7 @@ type Who = ann | bo | cy
 type Sheet = plan | section
 
 // Counts back from the newest revision or transmittal.
-type Age = Int where 0 <= it <= 3
+type Age = Int where 0 <= it <= 2
 
 type Step =
   | register(Who, Sheet)
@@ -149,12 +149,15 @@ fn World.compare(self) {
     == @revisions.count(revision => revision.status == "pending")
 }
 
-// Random steps seldom get as far as an acknowledgment by themselves.
+// Random steps seldom get this far by themselves. It leaves Bo two packages, with different
+// revisions of one sheet, to acknowledge in either order.
 const opening: List<Step> = [
   :release(:plan),
   :release(:section),
   :issue_all(:bo, :cy),
   :acknowledge(:cy, 0),
+  :release(:plan),
+  :issue_all(:bo, :cy),
 ]
 
 test "the server agrees with a plain model" (steps: Steps) {
