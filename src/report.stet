@@ -29,6 +29,9 @@ data Line is Json, Row {
 }
 
 // A revision was current when it went out, so if it isn't now, it has been superseded.
+//
+// The lateral joins fix the order of the work. With plain joins, and no statistics yet for a
+// project, Postgres can work out what a person holds again for every sheet.
 fn lines(office: Office) -> sql.Rows<Line> {
   """
     select person.id as recipient_id, person.name as recipient_name,
@@ -55,9 +58,16 @@ fn lines(office: Office) -> sql.Rows<Line> {
       where acknowledgment.recipient_id = person.id
       order by item.sheet_id, acknowledgment.id desc
     ) held on true
-    join {sheets.with_current(office)} sheet on sheet.id = held.sheet_id
-    join {access.revisions(office)} on revision.id = held.revision_id
-    where held.revision_id <> sheet.current_revision_id
+    join lateral (
+      select * from {sheets.with_current(office)} sheet where sheet.id = held.sheet_id limit 1
+    ) sheet on true
+    join lateral (
+      select label from {access.revisions(office)} where revision.id = held.revision_id limit 1
+    ) revision on true
+    where held.revision_id not in (
+      select current_revision_id from {sheets.with_current(office)} sheet
+      where current_revision_id is not null)
+      and sheet.current_revision_id is not null and sheet.current_label is not null
     """
 }
 
