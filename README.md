@@ -2,3 +2,114 @@
 
 An HTTP service on Postgres that tracks drawing revisions, their independent checking, and exactly
 which sheets each recipient was sent and acknowledged.
+
+## Running it
+It needs Postgres 14 or later, and makes its own tables. Any number of copies can share a database.
+
+    stet build
+    export ADMIN_TOKEN=$(openssl rand -hex 16)
+    kit/bin/with-database tmp/main &
+
+That starts a development database. For your own, set `DATABASE_URL` and run the program by itself.
+It listens on `HOST` and `PORT` (127.0.0.1:8080), and `HOSTS` lists the names that it answers to.
+
+Once it's ready, this takes a drawing from its drafter to its recipient, on a new database:
+
+    call() { curl -s -X "$2" "127.0.0.1:8080$3" -H "Authorization: Bearer $1" ${4:+--json "$4"}; echo; }
+    hire() {
+      call $ADMIN_TOKEN POST /admin/accounts "{\"name\": \"$2\"}" >&2
+      call $ADMIN_TOKEN PUT /admin/projects/1/members/$1 "$3" >&2
+      call $ADMIN_TOKEN POST /admin/accounts/$1/token | cut -d '"' -f 4
+    }
+    revise() {
+      sum=$(echo "drawing $1" | sha256sum | cut -c 1-64)
+      call $dee POST /projects/1/sheets/1/revisions \
+        "{\"label\": \"$1\", \"file_location\": \"vault/S-101-$1.pdf\", \"file_sha256\": \"$sum\"}"
+    }
+
+    call $ADMIN_TOKEN POST /admin/projects '{"name": "Harbor Bridge"}'
+    dee=$(hire 1 Dee '{"drafter": true}')
+    cho=$(hire 2 Cho '{"checker": true, "manager": true}')
+    rae=$(hire 3 Rae '{"recipient": true}')
+
+    call $dee POST /projects/1/sheets '{"number": "S-101", "title": "Deck plan"}'
+    revise A
+    call $cho POST /projects/1/revisions/1/check '{"verdict": "approved"}'
+    call $dee POST /projects/1/transmittals '{"subject": "For construction", "revision_ids": [1], "recipient_ids": [3]}'
+    call $rae POST /projects/1/inbox/1/acknowledgment
+
+    revise B
+    call $cho POST /projects/1/revisions/2/check '{"verdict": "approved"}'
+    call $cho GET /projects/1/superseded-acknowledgments  # Rae holds A, and hasn't been sent B
+
+## Routes
+Send `Authorization: Bearer TOKEN`. The administrator's token is `ADMIN_TOKEN`, and they have no role
+in any project.
+
+| Route | Who | What it does |
+|-|-|-|
+| `POST`, `GET /admin/accounts` | administrator | Adds an account, `{name}`, or lists them |
+| `POST`, `DELETE /admin/accounts/:account/token` | administrator | Replaces its token and shows that once, or revokes it |
+| `POST`, `GET /admin/projects` | administrator | Adds a project, `{name}`, or lists them |
+| `PUT /admin/projects/:project/members/:account` | administrator | Sets the roles `{manager?, drafter?, checker?, recipient?}`, each true or false. `{}` takes them all away |
+| `GET /admin/projects/:project/members` | administrator | Lists members and their roles |
+| `GET /projects` | any account | Lists the caller's projects |
+| `GET /healthz` | anyone | Says that the server is up |
+
+The rest are under `/projects/:project`. The *office* is its managers, drafters and checkers. Someone
+with the wrong role gets 403, and someone with none gets 404.
+
+| Route | Who | What it does |
+|-|-|-|
+| `GET /members` | office | Lists members and their roles |
+| `POST /sheets` | drafter | Adds a sheet, `{number, title}` |
+| `GET /sheets`, `/sheets/:sheet` | office | Shows sheets, with their current revisions |
+| `POST /sheets/:sheet/revisions` | drafter | Registers `{label, file_location, file_sha256, description?}` |
+| `GET /sheets/:sheet/revisions`, `/revisions/:revision` | office | Shows revisions, with their checks. A `status` is `pending`, `current`, `rejected` or `superseded` |
+| `GET /pending-revisions` | office | Lists those that wait for a check |
+| `POST /revisions/:revision/check` | checker | Records `{verdict, comment?}`, where the verdict is `approved` or `rejected` |
+| `POST /transmittals` | drafter | Issues `{subject, revision_ids, recipient_ids, note?}`, under the project's next number |
+| `GET /transmittals`, `/transmittals/:transmittal` | office | Lists them, newest first, or shows one with its items and recipients |
+| `GET /transmittals/:transmittal/acknowledgments` | office | Shows its items, and when each recipient accepted them |
+| `GET /inbox`, `/inbox/:transmittal` | recipient | Lists the caller's packages, or shows one with its items |
+| `POST /inbox/:transmittal/acknowledgment` | recipient | Acknowledges it, and shows what was accepted |
+| `GET /superseded-acknowledgments` | manager | Has a line for each recipient and sheet whose last acknowledged revision is superseded, with `replacement_sent` and `replacement_acknowledged` |
+
+- **Drawing files** stay in your own store. A revision has its file's location and SHA-256, in
+  lower-case hex, so a recipient can tell that they have the right one. The server never fetches it.
+- **Sheet numbers and revision labels** are the drafter's, as on the title block. They're made of
+  A-Z, 0-9, `-`, `.` and `_`. A number is unique in its project, and a label in its sheet.
+- **Limits.** A transmittal has up to 1,000 revisions and 200 recipients. A label has up to 16
+  characters, a sheet number 64, a name, title or subject 200, and other text 2,000.
+- **A list** is `{items, next?}`, with up to 200 items. Ask for more with `?after=NEXT`, and for fewer
+  with `?limit=`.
+- **To retry a write safely,** send the same `Idempotency-Key` header, within a day.
+- **An error** is `{error, code?, field?}`. The register's own codes are `own_revision` (403);
+  `number_taken`, `label_taken`, `already_checked`, `superseded` and `not_current` (409); and
+  `unknown_revision` and `not_a_recipient` (422).
+
+## What's proved, and what isn't
+**Proved,** of the facts that a request has read from the database:
+- A revision counts as current exactly when it's approved and no later one of its sheet is, and as
+  superseded exactly when a later one is.
+- The code that saves a transmittal is reached only if every revision asked for was found current.
+- The code that saves a check is reached only if the checker isn't the author, and the revision is
+  neither checked nor superseded.
+
+The SQL that reads those facts and saves the rows is only tested. So is the lock that has a
+project's changes take turns, which keeps the facts true until the commit.
+
+**Checked by the database on every commit,** whichever program writes:
+- What goes out is its sheet's current revision, and no check is by the revision's author.
+- Revisions, checks, transmittals and acknowledgments are never changed or deleted, and nothing is
+  added to an issued transmittal. Sheets and people's names never change.
+- Only someone who was sent a package has an acknowledgment of it, and only one.
+
+**Only tested:**
+- Sign-in, roles, and that recipients and projects are kept apart.
+- The manager's report, by examples and against a plain model.
+- Approvals that race transmittals, in simulation and on two real copies of the server.
+- That a retried transmittal goes out once and whole, through crashes and lost replies.
+
+The report reads all of a project's acknowledgments. With 1,000 sheets that 200 recipients had each
+acknowledged 30 times, a page took up to 4 seconds.
