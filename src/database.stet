@@ -189,5 +189,11 @@ pub Migrations is db.Schema {
     ),
     db_rules.on_update("acknowledgment_is_final", "acknowledgment", "false"),
     db_rules.on_delete("acknowledgment_is_kept", "acknowledgment", "false"),
+
+    // A foreign key lets one statement remove a row and add another under its id, which would
+    // change what an issued transmittal shows.
+    db_rules.on_delete("sheet_is_kept", "sheet", "false").ignorable(),
+    db_rules.on_delete("account_is_kept", "account", "false").ignorable(),
+    db_rules.on_update("account_keeps_its_id", "account", "new.id = old.id").ignorable(),
   ]
 }

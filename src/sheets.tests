@@ -1,6 +1,6 @@
 import keys
 import server/scenarios
-import ./helpers { add_team, test_keys, with_server }
+import ./helpers { add_team, database_accepts, test_keys, with_server }
 
 with scenarios
 with Keys, keys.KeyChecks = test_keys()
@@ -34,5 +34,12 @@ test "a sheet's number has one spelling, and is used once in a project" {
 
     expect tunnel.drafter.add_sheet("S-101").status() == 201
     expect tunnel.drafter.get("/sheets/{id}").status() == 404
+  })
+}
+
+test "the database keeps a sheet, even one with no revisions" {
+  with_server(() => {
+    expect add_team().drafter.add_sheet("S-101").status() == 201
+    expect not database_accepts("delete from sheet")
   })
 }

@@ -89,6 +89,34 @@ test "the database refuses any change to an issued transmittal" {
   })
 }
 
+// A foreign key is only checked when its statement ends, so it lets a row be swapped for another.
+test "the database refuses to swap a sheet or a person that a transmittal names" {
+  with_server(() => {
+    team = add_team()
+    revision = team.release(team.drafter.add_sheet("S-1").int_at("id"), "A")
+    expect team.drafter.issue([revision], [team.rae.id()]).status() == 201
+    issued = team.manager.get("/transmittals/1")
+
+    expect not database_accepts(
+      each(
+        """
+          with gone as (delete from sheet returning *)
+          insert into sheet select id, project_id, number, 'Another' from gone
+          """,
+        """
+          with gone as (delete from account where id = 4 returning *)
+          insert into account select id, 'Someone else' from gone
+          """,
+        """
+          with moved as (update account set id = 99 where id = 4 returning *)
+          insert into account select 4, 'Someone else' from moved
+          """,
+      )
+    )
+    expect team.manager.get("/transmittals/1").body == issued.body
+  })
+}
+
 fn database_issues(revision: Int) -> Bool {
   database_accepts("""
     with cover as (insert into transmittal values (9, 1, 1, 'Plans', '', 1, 1, 2)),
