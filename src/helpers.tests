@@ -115,7 +115,11 @@ pub fn Team.release(self, sheet: Int, label: Str) -> Int {
 // Sends a statement straight to the database, as a faulty route or another program might.
 pub fn database_accepts(statement: Sql) -> Bool {
   with db.Pool = db.new_pool(), db.Db = test_db.of_scene() {
-    db.transaction(tx => tx.execute(db.unchecked(statement))) catch _ { return false }
+    db.transaction(tx => tx.execute(db.unchecked(statement))) catch e {
+      // A slip in the statement isn't a refusal. These are the codes for a constraint or a rule.
+      expect e.code.starts_with("23")
+      return false
+    }
   }
 
   true
