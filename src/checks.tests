@@ -1,6 +1,8 @@
 import keys
+import sql
 import tasks
 import server/scenarios
+import server/test_db
 import ./access { Roles }
 import ./helpers { Member, add_member, add_team, database_accepts, test_keys, with_server }
 
@@ -81,5 +83,40 @@ test "the database refuses a check by the author, and any change to the history"
     expect not database_accepts("update revision set author_id = 3")
     expect not database_accepts("delete from revision where label = 'B'")
     expect not database_accepts("update sheet set title = 'Another'")
+  })
+}
+
+test "a superseded revision stays so, even if another program approves it" {
+  with_server(() => {
+    team = add_team()
+    sheet = team.drafter.add_sheet("S-101").int_at("id")
+    first = team.drafter.register(sheet, "A").int_at("id")
+    _ = team.release(sheet, "B")
+
+    expect database_accepts("insert into revision_check values (1, {first}, 'approved', '', 3)")
+    expect not database_accepts("update revision set sequence = 3 where id = {first}")
+    expect statuses(team.manager, sheet) == "superseded current"
+    expect team.drafter.issue([first], [team.rae.id()]).text_at("code") == "not_current"
+  })
+}
+
+fn can_read_standing(verdict: Str?, current_sequence: Int?) -> Bool {
+  query: Sql = """
+    select 1::bigint as id, 1::bigint as sheet_id, 1::bigint as author_id, 2::bigint as sequence,
+      {verdict}::text as verdict, {current_sequence}::bigint as current_sequence
+    """
+  with db.Pool = db.new_pool(), db.Db = test_db.of_scene() {
+    _ = db.one<Standing>(db.unchecked(query)) catch _ { return false }
+  }
+
+  true
+}
+
+test "a row whose current sequence contradicts its verdict isn't read" {
+  with_server(() => {
+    latest: List<Int?> = [none, 1, 2, 3]
+    expect latest.map(at => can_read_standing("approved", at)) == [false, false, true, true]
+    expect latest.map(at => can_read_standing("rejected", at)) == [true, true, false, true]
+    expect latest.map(at => can_read_standing(none, at)) == [true, true, false, true]
   })
 }

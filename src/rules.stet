@@ -1,4 +1,6 @@
 // The register's decisions, on plain values. Handlers read the facts under the project's lock.
+part history
+
 import json { Json }
 import sql { Row }
 
@@ -12,7 +14,7 @@ pub type Status = pending | current | rejected | superseded
 pub Status is Json
 
 // What the rules need to know of a revision. `current_sequence` is the sequence of its sheet's
-// latest approved revision, if it has one.
+// latest approved revision, if it has one. A row in which that contradicts the verdict isn't read.
 pub data Standing is Row {
   id: Int,
   sheet_id: Int,
@@ -20,6 +22,10 @@ pub data Standing is Row {
   sequence: Int,
   verdict: Verdict?,
   current_sequence: Int?,
+} where if verdict is some(:approved) {
+  current_sequence is some(latest) and latest >= sequence
+} else {
+  current_sequence != some(sequence)
 }
 
 // A status is never stored, so an approval has no other rows to update.
@@ -29,20 +35,15 @@ pub fn Standing.status(self) -> Status {
   claim (result is :current) == (@verdict is some(:approved) and not is_overtaken)
   claim (result is :pending) == (@verdict is none and not is_overtaken)
 
+  // It agrees with the current revision that its sheet shows.
+  claim (result is :current) == (@current_sequence == some(@sequence))
+
   if @current_sequence is some(current) and current > @sequence { return :superseded }
   match @verdict {
     none => :pending
     some(:approved) => :current
     some(:rejected) => :rejected
   }
-}
-
-// A sheet never has two current revisions. An approved revision is never later than the latest.
-pub proof fn one_is_current(a: Standing, b: Standing, latest: Int) {
-  require a.current_sequence == some(latest) and b.current_sequence == some(latest)
-  require if a.verdict is some(:approved) { a.sequence <= latest }
-  require if b.verdict is some(:approved) { b.sequence <= latest }
-  claim if a.status() is :current and b.status() is :current { a.sequence == b.sequence }
 }
 
 // ## Checking
