@@ -363,6 +363,10 @@ pub fn own_contents(recipient: Recipient, transmittal: Id<Transmittals>) -> sql.
   described(recipient.seat, chosen)
 }
 
-pub fn own_acknowledgments(recipient: Recipient) -> sql.Writable<Acknowledgments> {
+pub fn own_acknowledgments(recipient: Recipient) -> sql.Rows<Acknowledgments> {
+  Acknowledgments.mine(recipient.seat.project, recipient.seat.me).read_only()
+}
+
+pub fn new_acknowledgments(recipient: Recipient) -> sql.Writable<Acknowledgments> {
   Acknowledgments.mine(recipient.seat.project, recipient.seat.me)
 }

@@ -65,7 +65,7 @@ fn show_package(recipient: Recipient, edit tx: Tx, transmittal: Id<Transmittals>
 fn acknowledge(recipient: Recipient, edit tx: Tx, transmittal: Id<Transmittals>) -> Package {
   _ = error.found(tx.find<Cover>(access.own_transmittals(recipient), transmittal))
   tx.execute("""
-    insert into {access.own_acknowledgments(recipient)} (transmittal_id) values ({transmittal})
+    insert into {access.new_acknowledgments(recipient)} (transmittal_id) values ({transmittal})
     on conflict (project_id, transmittal_id, recipient_id) do nothing
     """)
   show_package(recipient, edit tx, transmittal)

@@ -22,7 +22,7 @@ fn check_revision(
   revision: Id<Revisions>,
   new: NewCheck,
 ) -> Created<Revision> {
-  standing = error.found(tx.find<Standing>(revisions.stored(checker.office), revision))
+  standing = error.found(revisions.find_standing(checker.office, edit tx, revision))
   if rules.check_refusal(standing, checker.id) is some(refusal) { fail error_for(refusal) }
   save_check(checker, edit tx, standing, new)
   Created(revisions.show_revision(checker.office, edit tx, revision))

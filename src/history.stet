@@ -22,8 +22,8 @@ pub proof fn approvals_decide(revision: Standing, approvals: [Int]) {
   claim (revision.status() is :current) == (approvals.has(revision.sequence) and not is_overtaken)
 }
 
-// A sheet never has two current revisions. This needs only what's checked as a Standing is read, and
-// that both were joined to the same row of the sheet.
+// A sheet never has two current revisions. This needs only what's checked as a Standing is read,
+// and that both were joined to the same row of the sheet.
 pub proof fn one_is_current(a: Standing, b: Standing) {
   require a.current_sequence == b.current_sequence
   claim if a.status() is :current and b.status() is :current { a.sequence == b.sequence }

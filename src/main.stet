@@ -8,6 +8,7 @@ import system
 import server/config
 import server/db { Db }
 import server/http
+import server/tables
 import ./access
 import ./accounts
 import ./acknowledgments
@@ -18,6 +19,30 @@ import ./report
 import ./revisions
 import ./sheets
 import ./transmittals
+
+// These rules cover every route, including any that's added later. A check or a transmittal is only
+// saved by the function whose `proved require` lines state its rule.
+claim never uses access.new_checks except [checks.save_check]
+claim never uses access.new_items except [transmittals.save_transmittal]
+
+// The facts that it's given are the ones that its own transaction has just read.
+claim before checks.save_check(_, _, revision, _) inside db.change {
+  last revisions.find_standing returned some(stored) and stored == revision
+}
+
+claim before transmittals.save_transmittal(_, _, _, found) inside db.change {
+  last revisions.find_standings returned stored and stored == found
+}
+
+// That transaction has first taken a seat, which locks the project. So has one that adds a revision
+// or an acknowledgment, whose order matters.
+claim before revisions.find_standing(_, _, _) inside db.change { access.take_seat returned _ }
+claim before revisions.find_standings(_, _, _) inside db.change { access.take_seat returned _ }
+claim before access.new_revisions(_) inside db.change { access.take_seat returned _ }
+claim before access.new_acknowledgments(_) inside db.change { access.take_seat returned _ }
+
+// Nothing turns that lock off.
+claim before tables.Admits.admit_in(_, _, _, lock) { lock is none }
 
 fn add_routes(edit router: http.Router<Text>) {
   accounts.add_routes(edit router)

@@ -26,7 +26,7 @@ data NewRevision is Json {
   file_sha256: Sha256,
 }
 
-pub data Stored is Row {
+data Stored is Row {
   standing: Standing,
   label: Text,
   description: Text,
@@ -38,7 +38,7 @@ pub data Stored is Row {
   checked_at: Moment?,
 }
 
-pub fn stored(office: Office) -> sql.Rows<Stored> {
+fn stored(office: Office) -> sql.Rows<Stored> {
   """
     select revision.id, sheet_id, author_id, sequence, verdict, current_sequence, label,
       description, file_location, file_sha256, registered_at, checker_id, comment, checked_at
@@ -46,6 +46,18 @@ pub fn stored(office: Office) -> sql.Rows<Stored> {
     join {sheets.with_current(office)} sheet on sheet.id = revision.sheet_id
     left join {access.checks(office)} on revision_check.revision_id = revision.id
     """
+}
+
+pub fn find_standing(office: Office, edit tx: Tx, revision: Id<Revisions>) -> Standing? {
+  tx.find<Standing>(stored(office), revision)
+}
+
+// Leaves out any that aren't in the project.
+pub fn find_standings(office: Office, edit tx: Tx, ids: [Int]) -> List<Standing> {
+  tx.all<Standing>("""
+    select id, sheet_id, author_id, sequence, verdict, current_sequence
+    from {stored(office)} revision where id = any({ids})
+    """)
 }
 
 // The last four are none until it has been checked.

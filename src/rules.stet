@@ -22,11 +22,12 @@ pub data Standing is Row {
   sequence: Int,
   verdict: Verdict?,
   current_sequence: Int?,
-} where if verdict is some(:approved) {
-  current_sequence is some(latest) and latest >= sequence
-} else {
-  current_sequence != some(sequence)
 }
+  where if verdict is some(:approved) {
+    current_sequence is some(latest) and latest >= sequence
+  } else {
+    current_sequence != some(sequence)
+  }
 
 // A status is never stored, so an approval has no other rows to update.
 pub fn Standing.status(self) -> Status {

@@ -39,10 +39,7 @@ pub data Cover is Json, Row {
 // The drafter holds the project's lock, so no approval can come between this check and the commit.
 fn issue(drafter: Drafter, edit tx: Tx, new: NewTransmittal) -> Created<Cover> {
   check_recipients(drafter.office, edit tx, new.recipient_ids)
-  found = tx.all<Standing>("""
-    select id, sheet_id, author_id, sequence, verdict, current_sequence
-    from {revisions.stored(drafter.office)} revision where id = any({new.revision_ids})
-    """)
+  found = revisions.find_standings(drafter.office, edit tx, new.revision_ids)
   if rules.issue_refusal(new.revision_ids, found) is some(refusal) { fail error_for(refusal) }
   Created(save_transmittal(drafter, edit tx, new, found))
 }
