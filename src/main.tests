@@ -70,7 +70,8 @@ fn set_up_project(name: Str) -> Customer {
   }
 }
 
-// This finds each route by itself, including any that's added later.
+// This finds each route by itself, including any that's added later. It can't try each role on a
+// request that works only once, such as a check, so access.tests does.
 test "each route keeps projects apart, and each role in its place" {
   set_time_limit(10m)
   access_test.run(with_distinct_ids, set_up_project, read_rows: test_db.rows)
