@@ -11,6 +11,9 @@
   accounts and gives roles.
 - **Which is a revision's "replacement" after several approvals?** The sheet's current revision. A
   recipient who holds A and was sent B hasn't been sent the replacement once C is approved.
+- **May a recipient know how many packages others were sent?** We assume so. Transmittals are
+  numbered in one series for each project, so gaps in a recipient's numbers count the rest. Ids are
+  counters too, shared by all projects. Neither tells what was sent, or to whom.
 
 ## Rules that must always hold
 1. Only a sheet's current approved revision goes out, even if an approval and a transmittal arrive
