@@ -4,13 +4,14 @@ import json { Json }
 import keys
 import server/scenarios
 import ./access { Roles }
-import ./helpers { Member, add_member, add_project, test_keys, with_server }
+import ./helpers { Member, Person, add_person, add_project, set_roles, test_keys, with_server }
 
 with scenarios
 with Keys, keys.KeyChecks = test_keys()
 
-// Ann holds every role, Bo all but manager, and Cy is only a recipient.
+// These three are in both projects, with roles that come and go.
 type Who = ann | bo | cy
+type Site = bridge | tunnel
 type Sheet = plan | section
 
 // Counts back from the newest revision or transmittal.
@@ -21,47 +22,70 @@ type Step =
   | decide(Who, Age, Bool)
   | issue(Who, Age, Who)
   | acknowledge(Who, Age)
-  | release(Sheet)       // Ann registers a revision, and Bo approves it.
-  | issue_all(Who, Who)  // Ann sends these two every current revision.
+  | set_roles(Who, Roles)
+  | leave(Who)
+  | release(Sheet)       // Dee registers a revision, and Cho approves it.
+  | issue_all(Who, Who)  // Dee sends these two every current revision.
 
-type Steps = List<Step> where it.size <= 30
+type Steps = List<(Site, Step)> where it.size <= 30
+type PageSize = Int where 1 <= it <= 3
 
-data Revision { id: Int, sheet: Sheet, author: Who, status: Text = "pending" }
-data Package { id: Int, revisions: List<Revision>, to: List<Who> }
-
-data Line is Json {
-  recipient_id: Int,
-  revision_id: Int,
-  replacement_id: Int,
-  replacement_sent: Bool,
-  replacement_acknowledged: Bool,
+data Revision {
+  id: Int,
+  sheet: Sheet,
+  sequence: Int,
+  label: Text,
+  author_id: Int,
+  status: Text = "pending",
 }
 
-data Status is Json { status: Text }
-data Report is Json { items: List<Line> }
-data History is Json { items: List<Status> }
+data Package { id: Int, revisions: List<Revision>, to: List<Who> }
+data Acknowledgment { by: Who, package: Package, at: Text }
+data Actor { member: Member, roles: Roles }
 
-type World {
-  people: List<Member>,
+// Dee and Cho keep their roles, so that there's always someone to move the project on.
+type Project {
+  people: List<Actor>,
+  dee: Actor,
+  cho: Actor,
   sheet_ids: List<Int>,
   revisions: List<Revision> = [],
   packages: List<Package> = [],
-  acknowledged: List<(Who, Int)> = [],  // positions in `packages`, oldest first
+  acknowledgments: List<Acknowledgment> = [],  // oldest first
 }
 
-fn World.register(edit self, who: Who, sheet: Sheet) {
-  reply = @people[Int(who)].register(@sheet_ids[Int(sheet)], "R{@revisions.size}")
-  expect reply.status() == if who == :cy { 403 } else { 201 }
-  if who != :cy {
-    @revisions.push(Revision { id: reply.int_at("id"), sheet, author: who })
-  }
+// ## Steps
+
+fn Project.actor(self, who: Who) -> Actor { copy @people[Int(who)] }
+
+// The status for someone who lacks the role that a route needs.
+fn Actor.refusal(self) -> Int {
+  if @roles == (Roles {}) { 404 } else { 403 }
 }
 
-fn World.decide(edit self, who: Who, at: Int, approves: Bool) {
+fn Project.register(edit self, by: Actor, sheet: Sheet) {
+  label = "R{@revisions.size}"
+  reply = by.member.register(@sheet_ids[Int(sheet)], label)
+  expect reply.status() == if by.roles.drafter { 201 } else { by.refusal() }
+  if not by.roles.drafter { return }
+
+  (id, sequence) = (reply.int_at("id"), @revisions.count(other => other.sheet == sheet) + 1)
+  @revisions.push(Revision { id, sheet, sequence, label, author_id: by.member.id() })
+}
+
+fn Project.decide(edit self, by: Actor, at: Int, approves: Bool) {
   revision = copy @revisions.get(at) else return
-  reply = @people[Int(who)].decide(revision.id, if approves { "approved" } else { "rejected" })
-  is_barred = who == :cy or who == revision.author
-  expected = if is_barred { 403 } else if revision.status != "pending" { 409 } else { 201 }
+  reply = by.member.decide(revision.id, if approves { "approved" } else { "rejected" })
+  expected = if not by.roles.checker {
+    by.refusal()
+  } else if by.member.id() == revision.author_id {
+    403
+  } else if revision.status != "pending" {
+    409
+  } else {
+    201
+  }
+
   expect reply.status() == expected
   if expected != 201 { return }
 
@@ -71,111 +95,238 @@ fn World.decide(edit self, who: Who, at: Int, approves: Bool) {
   }
 }
 
-fn World.issue(edit self, who: Who, take revisions: List<Revision>, take to: List<Who>) {
-  reply = @people[Int(who)].issue(revisions.map(r => r.id), to.map(p => @people[Int(p)].id()))
-  is_stale = revisions.any(revision => revision.status != "current")
-  expected = if who == :cy { 403 } else if is_stale { 409 } else { 201 }
+fn Project.issue(edit self, by: Actor, take revisions: List<Revision>, take to: List<Who>) {
+  reply = by.member.issue(revisions.map(r => r.id), to.map(who => @actor(who).member.id()))
+  expected = if not by.roles.drafter {
+    by.refusal()
+  } else if to.any(who => not @actor(who).roles.recipient) {
+    422
+  } else if revisions.any(revision => revision.status != "current") {
+    409
+  } else {
+    201
+  }
+
   expect reply.status() == expected
   if expected == 201 {
     @packages.push(Package { id: reply.int_at("id"), revisions, to })
   }
 }
 
-fn World.acknowledge(edit self, who: Who, at: Int) {
-  package = @packages.get(at) else return
-  reply = @people[Int(who)].acknowledge(package.id)
-  expect reply.status() == if package.to.has(who) { 200 } else { 404 }
-  if not package.to.has(who) { return }
+fn Project.acknowledged_at(self, who: Who, package: Package) -> Text? {
+  copy (try @acknowledgments.first_where(a => a.by == who and a.package.id == package.id)).at
+}
+
+fn Project.acknowledge(edit self, who: Who, at: Int) {
+  package = copy @packages.get(at) else return
+  by = @actor(who)
+  reply = by.member.acknowledge(package.id)
+  expected = if not by.roles.recipient {
+    by.refusal()
+  } else if package.to.has(who) {
+    200
+  } else {
+    404
+  }
+
+  expect reply.status() == expected
+  if expected != 200 { return }
 
   shown = List.filled_by(reply.int_at("items.size"), i => reply.int_at("items.{i}.revision_id"))
   expect shown.sorted() == package.revisions.map(revision => revision.id).sorted()
-  @acknowledged.push_unique((who, at))
+  if @acknowledged_at(who, package) is some(first) {
+    expect reply.text_at("acknowledged_at") == first
+  } else {
+    expect reply.is_time_near("acknowledged_at", 0s)
+    @acknowledgments.push(Acknowledgment { by: who, package, at: reply.text_at("acknowledged_at") })
+  }
 }
 
-fn World.take_step(edit self, step: Step) {
+fn Project.give_roles(edit self, who: Who, roles: Roles) {
+  edit actor = @people[Int(who)]
+  set_roles(actor.member.project, actor.member.person, roles)
+  actor.roles = roles
+}
+
+fn Project.take_step(edit self, step: Step) {
   match step {
-    :register(who, sheet) => @register(who, sheet)
-    :decide(who, age, approves) => @decide(who, @revisions.size - 1 - age, approves)
+    :register(who, sheet) => @register(@actor(who), sheet)
+    :decide(who, age, approves) => @decide(@actor(who), @revisions.size - 1 - age, approves)
     :issue(who, age, to) => if @revisions.get(@revisions.size - 1 - age) is some(revision) {
-      @issue(who, [revision], [to])
+      @issue(@actor(who), [revision], [to])
     }
     :acknowledge(who, age) => @acknowledge(who, @packages.size - 1 - age)
+    :set_roles(who, roles) => @give_roles(who, roles)
+    :leave(who) => @give_roles(who, Roles {})
     :release(sheet) => {
-      @register(:ann, sheet)
-      @decide(:bo, @revisions.size - 1, true)
+      @register(@dee, sheet)
+      @decide(@cho, @revisions.size - 1, true)
     }
     :issue_all(one, other) => {
       current = @revisions.filter(revision => revision.status == "current")
       if not current.is_empty() {
-        @issue(:ann, current, Who.all.filter(p => p == one or p == other))
+        @issue(@dee, current, Who.all.filter(p => p == one or p == other))
       }
     }
   }
 }
 
-fn Package.holds(self, id: Int) -> Bool { @revisions.any(revision => revision.id == id) }
+// ## What the server should then show
 
-fn World.line(self, who: Who, sheet: Sheet) -> Line? {
-  accepted = @acknowledged.filter(each => each.0 == who).map(each => copy @packages[each.1])
-  in_order = accepted.flat_map(package => copy package.revisions)
-  last = try in_order.last_where(revision => revision.sheet == sheet)
-  if not @revisions.any(r => r.id == last.id and r.status == "superseded") { return none }
+data Line is Json {
+  recipient_id: Int,
+  recipient_name: Text,
+  sheet_id: Int,
+  sheet_number: Text,
+  revision_id: Int,
+  label: Text,
+  transmittal_id: Int,
+  acknowledged_at: Text,
+  replacement_id: Int,
+  replacement_label: Text,
+  replacement_sent: Bool,
+  replacement_acknowledged: Bool,
+}
 
-  replacement = @revisions.first_where(r => r.sheet == sheet and r.status == "current")
-    else panic("something superseded it")
-  Line {
-    recipient_id: @people[Int(who)].id(),
-    revision_id: last.id,
-    replacement_id: replacement.id,
-    replacement_sent: @packages.any(
-      package => package.to.has(who) and package.holds(replacement.id)
-    ),
-    replacement_acknowledged: accepted.any(package => package.holds(replacement.id)),
+data Status is Json { id: Int, sequence: Int, status: Text }
+data Current is Json { current_revision_id: Int?, current_sequence: Int? }
+data Received is Json { id: Int, acknowledged_at: Text? }
+data Page<T> { items: List<T>, next: Text? }
+
+Page<T: Json> is Json
+
+fn read_pages<T: Json + Owned + Copy>(reader: Member, path: Str, size: PageSize) -> List<T> {
+  var items = List<T>(), after = ""
+  loop {
+    page = json.decode<Page<T>>(reader.get("{path}?limit={size}&after={after}").body)
+    expect if page.next is none { page.items.size <= size } else { page.items.size == size }
+    items.extend(page.items)
+    after = page.next else return items
   }
 }
 
-fn World.compare(self) {
-  manager = @people[0]
-  report = json.decode<Report>(manager.get("/superseded-acknowledgments").body)
-  expect report.items == Who.all.flat_map(who => Sheet.all.filter_map(sheet => @line(who, sheet)))
+fn Package.holds(self, id: Int) -> Bool { @revisions.any(revision => revision.id == id) }
+
+fn Project.current(self, sheet: Sheet) -> Revision? {
+  copy try @revisions.first_where(r => r.sheet == sheet and r.status == "current")
+}
+
+fn Project.line(self, who: Who, sheet: Sheet) -> Line? {
+  accepted = @acknowledgments.filter(each => each.by == who)
+  last = try accepted.last_where(each => each.package.revisions.any(r => r.sheet == sheet))
+  held = try last.package.revisions.first_where(revision => revision.sheet == sheet)
+  if not @revisions.any(r => r.id == held.id and r.status == "superseded") { return none }
+
+  replacement = @current(sheet) else panic("something superseded it")
+  Line {
+    recipient_id: @actor(who).member.id(),
+    recipient_name: who.name,
+    sheet_id: @sheet_ids[Int(sheet)],
+    sheet_number: "S-{Int(sheet)}",
+    revision_id: held.id,
+    label: held.label,
+    transmittal_id: last.package.id,
+    acknowledged_at: last.at,
+    replacement_id: replacement.id,
+    replacement_label: replacement.label,
+    replacement_sent: @packages.any(
+      package => package.to.has(who) and package.holds(replacement.id)
+    ),
+    replacement_acknowledged: accepted.any(each => each.package.holds(replacement.id)),
+  }
+}
+
+fn Project.compare(self, page_size: PageSize) {
+  manager = @cho.member
+  expect read_pages<Line>(manager, "/superseded-acknowledgments", page_size)
+    == Who.all.flat_map(who => Sheet.all.filter_map(sheet => @line(who, sheet)))
+
+  // The proofs take `current_sequence` on trust, so it's compared as well as each status.
+  expect read_pages<Current>(manager, "/sheets", 3) == Sheet.all.map(sheet => Current {
+    current_revision_id: @current(sheet)?.id,
+    current_sequence: @current(sheet)?.sequence,
+  })
 
   for sheet in Sheet.all {
-    history = json.decode<History>(manager.get("/sheets/{@sheet_ids[Int(sheet)]}/revisions").body)
-    expected = @revisions.filter(revision => revision.sheet == sheet)
-    expect history.items.map(each => copy each.status) == expected.map(each => copy each.status)
+    history =
+      json.decode<Page<Status>>(manager.get("/sheets/{@sheet_ids[Int(sheet)]}/revisions").body)
+    expect history.items == @revisions
+      .filter(r => r.sheet == sheet)
+      .map(r => Status { id: r.id, sequence: r.sequence, status: r.status })
   }
 
   expect manager.get("/pending-revisions").int_at("items.size")
     == @revisions.count(revision => revision.status == "pending")
 }
 
+fn Project.compare_inboxes(self, page_size: PageSize) {
+  for who in Who.all {
+    reader = @actor(who)
+    if not reader.roles.recipient {
+      expect reader.member.get("/inbox").status() == reader.refusal()
+      continue
+    }
+
+    own = @packages.filter(package => package.to.has(who)).reversed()
+    expect read_pages<Received>(reader.member, "/inbox", page_size) == own.map(package => Received {
+      id: package.id,
+      acknowledged_at: @acknowledged_at(who, package),
+    })
+  }
+}
+
+// ## The test
+
 // Random steps seldom get this far by themselves. It leaves Bo two packages, with different
-// revisions of one sheet, to acknowledge in either order.
+// revisions of one sheet, to acknowledge in either order, and the report with several lines.
 const opening: List<Step> = [
   :release(:plan),
   :release(:section),
   :issue_all(:bo, :cy),
   :acknowledge(:cy, 0),
+  :issue_all(:ann, :ann),
+  :acknowledge(:ann, 0),
   :release(:plan),
   :issue_all(:bo, :cy),
 ]
 
-test "the server agrees with a plain model" (steps: Steps) {
+fn join(project: Int, person: Person, roles: Roles) -> Actor {
+  set_roles(project, person, roles)
+  Actor { member: Member { person, project }, roles }
+}
+
+fn open_project(site: Site, people: [Person], roles: [Roles]) -> Project {
+  id = add_project(site.name)
+  dee = join(id, add_person("dee"), Roles { drafter: true })
+  var project = Project {
+    people: Who.all.map(who => join(id, people[Int(who)], roles[Int(who)])),
+    sheet_ids: Sheet.all.map(sheet => dee.member.add_sheet("S-{Int(sheet)}").int_at("id")),
+    cho: join(id, add_person("cho"), Roles { checker: true, manager: true }),
+    dee,
+  }
+
+  for step in opening { project.take_step(step) }
+  project
+}
+
+test "the server agrees with a plain model" (steps: Steps, page_size: PageSize) {
   set_time_limit(5m)
   with_server(() => {
-    project = add_project("Bridge")
-    roles = Roles { drafter: true, checker: true, recipient: true }
-    people = [
-      add_member(project, "ann", Roles { ..roles, manager: true }),
-      add_member(project, "bo", roles),
-      add_member(project, "cy", Roles { recipient: true }),
+    people = Who.all.map(who => add_person(who.name))
+    most = Roles { drafter: true, checker: true, recipient: true }
+    roles = [Roles { ..most, manager: true }, most, Roles { recipient: true }]
+    var projects: List<Project> = [
+      open_project(:bridge, people, roles),
+      open_project(:tunnel, people, roles.reversed()),
     ]
-    sheet_ids = Sheet.all.map(sheet => people[0].add_sheet("S-{Int(sheet)}").int_at("id"))
-    var world = World { people: copy people[..], sheet_ids }
-    for step in opening { world.take_step(step) }
-    for step in steps {
-      world.take_step(step)
-      world.compare()
+    for (site, step) in steps {
+      projects[Int(site)].take_step(step)
+      projects[Int(site)].compare(page_size)
+    }
+
+    for project in projects {
+      project.compare(page_size)
+      project.compare_inboxes(page_size)
     }
   })
 }
