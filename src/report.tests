@@ -1,5 +1,7 @@
 import keys
-import server/scenarios
+import tasks
+import time
+import server/scenarios { Reply }
 import ./access { Roles }
 import ./helpers { Team, add_team, set_roles, test_keys, with_server }
 
@@ -91,4 +93,71 @@ test "only a manager reads the report" {
     team = add_team()
     for other in [team.drafter, team.checker, team.rae] { expect other.get(path).status() == 403 }
   })
+}
+
+fn time_at(reply: Reply, field: Str) -> Moment {
+  time.parse(reply.text_at(field)) else panic("it is a time")
+}
+
+test "of acknowledgments that arrive together, and with an approval, the report has the last" {
+  set_time_limit(5m)
+  with_server(() => {
+    team = add_team("x")
+    sheet = team.drafter.add_sheet("S-1").int_at("id")
+    packages = ["A", "B"].map(label => send(team, [team.release(sheet, label)], [team.rae.id()]))
+    c = team.drafter.register(sheet, "C").int_at("id")
+
+    // She acknowledges one of them twice.
+    first = each(0, 1)
+    (replies, approval) = simulate(
+      only: [],
+      () => tasks.all(
+        () => tasks.map_index(3, i => team.rae.acknowledge(packages[(first + i) % 2])),
+        () => team.checker.decide(c, "approved"),
+      ),
+    )
+
+    expect approval.status() == 201 and replies[2].body == replies[0].body
+    times = [first, 1 - first].map(i => time_at(replies[i], "acknowledged_at"))
+    found = team.manager.get(path)
+    last = packages.find(found.int_at("items.0.transmittal_id")) else panic("it's one of hers")
+    expect time_at(found, "items.0.acknowledged_at") == times[last]
+    expect times[last] >= times[1 - last]
+    expect report(team) == ["x-rae S-1 {["A", "B"][last]} C"]
+  })
+}
+
+test "a report that races an acknowledgment and an approval shows one moment" {
+  set_time_limit(5m)
+  with_server(() => {
+    team = add_team("x")
+    sheet = team.drafter.add_sheet("S-1").int_at("id")
+    _ = team.rae.acknowledge(send(team, [team.release(sheet, "A")], [team.rae.id()]))
+    second = send(team, [team.release(sheet, "B")], [team.rae.id()])
+    c = team.drafter.register(sheet, "C").int_at("id")
+
+    (_, has_settled) = simulate(
+      only: [],
+      () => tasks.all(
+        () => tasks.all(
+          () => team.rae.acknowledge(second),
+          () => team.checker.decide(c, "approved"),
+        ),
+        () => comes_to_show_both(team),
+      ),
+    )
+    expect has_settled
+  })
+}
+
+// Asks again and again. Until then, it may show neither change, the acknowledgment alone or the
+// approval alone.
+fn comes_to_show_both(team: Team) -> Bool {
+  for _ in 0..1000 {
+    lines = report(team).join(", ")
+    if lines == "x-rae S-1 B C" { return true }
+    expect ["x-rae S-1 A B sent", "", "x-rae S-1 A C"].has(lines)
+  }
+
+  false
 }

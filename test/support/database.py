@@ -44,13 +44,19 @@ class Session:
         assert state == OK, (statement, text)
         return text
 
-    def wait_until_blocking(self, call):
-        """Returns once something waits for a lock of this session's. `call` mustn't end first."""
+    def wait_until_blocking(self, call, waiters=1):
+        """Returns once that many wait for this session, or behind one that does.
+
+        `call` mustn't end first.
+        """
         deadline = time.monotonic() + 60
         waiting = """
-            select count(*) from pg_locks
-            where not granted and pg_backend_pid() = any(pg_blocking_pids(pid))"""
-        while self.run(waiting) == "0":
+            with recursive queue (pid) as (
+              select pg_backend_pid()
+              union select waiter.pid from pg_locks waiter, queue
+              where not granted and queue.pid = any(pg_blocking_pids(waiter.pid)))
+            select count(*) - 1 from queue"""
+        while int(self.run(waiting)) < waiters:
             assert not call.done(), ("it didn't wait", call.result())
             assert time.monotonic() < deadline
             time.sleep(0.01)
