@@ -32,7 +32,7 @@
 - An approval supersedes every earlier revision of the sheet, even one that's unchecked or rejected.
   An unchecked one can then no longer be checked. A rejection supersedes nothing.
 - A revision is checked once. To overturn a verdict, register a new revision.
-- Sheets, revisions and checks can't be edited or deleted.
+- Sheets, revisions and checks can't be edited or deleted, and an account can't be renamed or deleted.
 - A transmittal that names any revision that isn't current, or anyone who isn't one of the project's
   recipients, is refused whole.
 - A package is acknowledged whole, and can be even after its revisions are superseded. Acknowledging

@@ -89,27 +89,58 @@ with the wrong role gets 403, and someone with none gets 404.
   `unknown_revision` and `not_a_recipient` (422).
 
 ## What's proved, and what isn't
-**Proved,** of the facts that a request has read from the database:
-- A revision counts as current exactly when it's approved and no later one of its sheet is, and as
-  superseded exactly when a later one is.
-- The code that saves a transmittal is reached only if every revision asked for was found current.
-- The code that saves a check is reached only if the checker isn't the author, and the revision is
-  neither checked nor superseded.
+NOTES.md numbers the rules. A proof can't see what SQL does, so each is about the rows that a request
+was given. That the SQL reads and saves the right ones is only tested.
 
-The SQL that reads those facts and saves the rows is only tested. So is the lock that has a
-project's changes take turns, which keeps the facts true until the commit.
+**Proved:**
+- *Rule 1.* Any route saves a transmittal only if each of its revisions was found current, by a read
+  in the same transaction.
+- *Rule 2.* A revision counts as current exactly when it's approved and no later one of its sheet is.
+  An approval makes it current, and supersedes just the earlier ones. A superseded revision stays so,
+  whatever is approved afterward. These suppose that the SQL finds the sheet's latest approval, which
+  is tested, and that no approval is removed, which the database checks.
+- *Rule 3.* Any route saves a check only if the same transaction found that the checker isn't the
+  author, and that the revision is neither checked nor superseded.
+- *Rule 6.* Given the revisions of a sheet that someone was sent, there's a line just when the one
+  that they last acknowledged is earlier than the current one. It names that acknowledgment, and
+  says truly whether they were sent the replacement, and have acknowledged it. Choosing whom to look
+  at is only tested, so no proof says that nobody is missed.
+- *The lock.* Those reads for a transmittal or a check, and each new revision or acknowledgment,
+  follow the call that locks the project, in the same transaction. That the call makes changes take
+  turns is only tested.
 
-**Checked by the database on every commit,** whichever program writes:
-- What goes out is its sheet's current revision, and no check is by the revision's author.
-- Revisions, checks, transmittals and acknowledgments are never changed or deleted, and nothing is
-  added to an issued transmittal. Sheets and people's names never change.
+**Checked as the server runs,** and the request fails with 500 if it isn't so:
+- A sheet's latest approval, as it was read, doesn't contradict the revision's own verdict.
+- Everyone whom the report's query picks is behind, by a second query and the proved function.
+
+**Checked by the database on every commit,** whichever program writes, unless it turns triggers off:
+- What goes out is its sheet's current revision, and no check is by the revision's author. If a
+  program that skips the project's lock approves a revision while the server is issuing the last
+  one, the drafter may get a 500 and not a 409. Nothing goes out.
+- *Rule 4.* Sheets, revisions, checks, transmittals and acknowledgments are never changed or deleted,
+  and nothing is added to an issued transmittal. An account keeps its id and its name, and is never
+  deleted.
 - Only someone who was sent a package has an acknowledgment of it, and only one.
 
+The database doesn't keep acknowledgments in order. Another program that adds them has to lock the
+project's row first, or the report may take the wrong one for the last.
+
 **Only tested:**
-- Sign-in, roles, and that recipients and projects are kept apart.
-- The manager's report, by examples and against a plain model.
-- Approvals that race transmittals, in simulation and on two real copies of the server.
+- Sign-in, and each mix of roles on each of a project's routes.
+- *Rule 5.* A recipient's replies are the same, byte for byte, whatever is in other people's
+  packages, whoever else was sent theirs or has acknowledged it, and whether or not it's superseded.
+  Another project's replies don't depend on this one's packages. Gaps in ids and numbers do show how
+  many there are, and timing isn't compared.
+- The whole report, each status and each inbox, against a plain model with two projects, changing
+  roles and small pages.
+- Approvals that race transmittals: in simulation, on two real copies of the server, and against a
+  program that skips the lock, at each isolation level.
+- Acknowledgments that race each other, an approval or the report, and one that's held uncommitted
+  while another tries to overtake it.
 - That a retried transmittal goes out once and whole, through crashes and lost replies.
+- That the report reads at most two rows for each item and recipient, on two projects of 1,000
+  sheets, with and without Postgres's statistics.
 
 The report reads all of a project's acknowledgments. With 1,000 sheets that 200 recipients had each
-acknowledged 30 times, a page took up to 4 seconds.
+acknowledged 30 times, a page took about 3 seconds. So did a page about one sheet with 1,000
+revisions. Three of the scripts in test/ need `psql`, and are skipped without it.
