@@ -49,6 +49,10 @@ class Session:
 
         `call` mustn't end first.
         """
+        assert self.comes_to_block(call, waiters), ("it didn't wait", call.result())
+
+    def comes_to_block(self, call, waiters):
+        """Like wait_until_blocking, but returns False if `call` ends first."""
         deadline = time.monotonic() + 60
         waiting = """
             with recursive queue (pid) as (
@@ -57,6 +61,8 @@ class Session:
               where not granted and queue.pid = any(pg_blocking_pids(waiter.pid)))
             select count(*) - 1 from queue"""
         while int(self.run(waiting)) < waiters:
-            assert not call.done(), ("it didn't wait", call.result())
+            if call.done():
+                return False
             assert time.monotonic() < deadline
             time.sleep(0.01)
+        return True

@@ -1,0 +1,145 @@
+#!/usr/bin/env python3
+"""Takes away someone's access while a request of theirs is under way.
+
+Once the administrator has been answered, nothing more may be saved on that access. So
+either the request is refused, or the administrator waits until it's saved. This tries each write,
+each way to lose access, and each place where a request can be held up. A read that's held up
+before it begins has to be refused too.
+"""
+import contextlib
+import http.client
+import itertools
+import json
+import os
+import sys
+import time
+from concurrent.futures import ThreadPoolExecutor
+
+sys.path.insert(0, os.path.join(os.path.dirname(__file__), "support"))
+from database import connect
+from register import ADMIN, serve
+
+FILE = {"file_location": "deck.pdf", "file_sha256": "0" * 64}
+EVERY_ROLE = {"manager": True, "drafter": True, "checker": True, "recipient": True}
+
+
+class Scene:
+    """A new project in which Eve may make every write."""
+
+    def __init__(self):
+        self.path = server.add_project("Bridge")
+        _, self.drafter = server.add_member(self.path, "Dee", "drafter")
+        self.rae, _ = server.add_member(self.path, "Rae", "recipient")
+        self.eve, self.token = server.add_member(self.path, "Eve", "recipient")
+        server.call(ADMIN, "PUT", f"/admin{self.path}/members/{self.eve}", EVERY_ROLE)
+
+        sheet = self.add("/sheets", {"number": "S-1", "title": "Deck"})
+        a, b = (self.add(f"/sheets/{sheet}/revisions", {"label": each, **FILE}) for each in "AB")
+        server.call(self.token, "POST", f"{self.path}/revisions/{a}/check", {"verdict": "approved"})
+        cover = {"subject": "Deck", "revision_ids": [a], "recipient_ids": [self.rae, self.eve]}
+        package = self.add("/transmittals", cover)
+
+        # Each is under the table that it adds to.
+        self.writes = {
+            "sheet": ("/sheets", {"number": "S-2", "title": "Pier"}),
+            "revision": (f"/sheets/{sheet}/revisions", {"label": "C", **FILE}),
+            "revision_check": (f"/revisions/{b}/check", {"verdict": "approved"}),
+            "transmittal": ("/transmittals", cover),
+            "acknowledgment": (f"/inbox/{package}/acknowledgment", {}),
+        }
+
+    def add(self, path, body):
+        return server.call(self.drafter, "POST", self.path + path, body)["id"]
+
+
+# Each of these returns the status that a later request gets.
+def revoke_token(scene):
+    server.call(ADMIN, "DELETE", f"/admin/accounts/{scene.eve}/token")
+    return 401
+
+
+def replace_token(scene):
+    server.call(ADMIN, "POST", f"/admin/accounts/{scene.eve}/token")
+    return 401
+
+
+def remove_roles(scene):
+    server.call(ADMIN, "PUT", f"/admin{scene.path}/members/{scene.eve}", {})
+    return 404
+
+
+def send_across(scene, withdraw, method, path, body):
+    """Holds back the last byte until the administrator is answered. Returns both statuses."""
+    with contextlib.closing(http.client.HTTPConnection("127.0.0.1", server.port, 60)) as link:
+        sent = json.dumps(body).encode()
+        link.putrequest(method, path)
+        link.putheader("authorization", f"Bearer {scene.token}")
+        link.putheader("content-type", "application/json")
+        link.putheader("content-length", len(sent))
+        link.endheaders(sent[:-1])
+        time.sleep(0.2)  # Time to be signed in. If that came later, the answer would be the same.
+        refusal = withdraw(scene)
+        link.send(sent[-1:])
+        return link.getresponse().status, refusal
+
+
+def held_in_its_body(scene, table, withdraw):
+    path, body = scene.writes[table]
+    return send_across(scene, withdraw, "POST", scene.path + path, body)
+
+
+def held_behind_another_write(scene, table, withdraw):
+    database.run("begin")
+    database.run("lock table sheet in share mode")
+
+    # It's refused for its number, and so saves nothing.
+    taken = {"number": "S-1", "title": "Deck"}
+    ahead = pool.submit(server.send, scene.drafter, "POST", f"{scene.path}/sheets", taken)
+    database.wait_until_blocking(ahead)
+    return race(scene, table, withdraw, ahead=1)
+
+
+def held_as_it_saves(scene, table, withdraw):
+    database.run("begin")
+    database.run(f"lock table {table} in share mode")
+    return race(scene, table, withdraw, ahead=0)
+
+
+def race(scene, table, withdraw, ahead):
+    """Returns the write's status, and the refusal if the administrator was answered first."""
+    path, body = scene.writes[table]
+    write = pool.submit(server.send, scene.token, "POST", scene.path + path, body)
+    database.wait_until_blocking(write, waiters=ahead + 1)
+    withdrawal = pool.submit(withdraw, scene)
+    has_waited = database.comes_to_block(withdrawal, waiters=ahead + 2)
+    database.run("commit")
+    refusal = withdrawal.result()
+    return write.result()[0], None if has_waited else refusal
+
+
+with connect() as database, serve(int(os.environ["PORT"])) as server, ThreadPoolExecutor() as pool:
+    wrong = []
+    for table, withdraw, hold in itertools.product(
+        Scene().writes,
+        [revoke_token, replace_token, remove_roles],
+        [held_in_its_body, held_behind_another_write, held_as_it_saves],
+    ):
+        scene, count = Scene(), f"select count(*) from {table}"
+        before = int(database.run(count))
+        status, refusal = hold(scene, table, withdraw)
+        saved = int(database.run(count)) - before
+        accepted = 200 if table == "acknowledgment" else 201
+        if (status, saved) != ((refusal, 0) if refusal else (accepted, 1)):
+            wrong.append(f"{table}, {withdraw.__name__}, {hold.__name__}: {status}, saved {saved}")
+
+    # Even a GET may have a body, which the server waits for.
+    for path, withdraw in itertools.product(
+        ["/projects", "{}/sheets", "{}/inbox", "{}/superseded-acknowledgments"],
+        [revoke_token, replace_token],
+    ):
+        scene = Scene()
+        status, refusal = send_across(scene, withdraw, "GET", path.format(scene.path), {})
+        if status != refusal:
+            wrong.append(f"GET {path}, {withdraw.__name__}: {status}")
+
+    assert not wrong, "\n".join([f"{len(wrong)} went wrong"] + wrong)
