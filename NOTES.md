@@ -26,6 +26,8 @@
    aren't in.
 6. The manager's report has everyone who last acknowledged a revision that's now superseded, and
    nobody else, and says truly whether they were sent its replacement.
+7. Once the administrator has been told that a token or a role has ended, nothing more is saved on
+   the strength of it, even by a request that was already under way.
 
 ## Other rules
 - A sheet's revisions are ordered by when they were registered, and not by their labels.

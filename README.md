@@ -131,6 +131,8 @@ project's row first, or the report may take the wrong one for the last.
   packages, whoever else was sent theirs or has acknowledged it, and whether or not it's superseded.
   Another project's replies don't depend on this one's packages. Gaps in ids and numbers do show how
   many there are, and timing isn't compared.
+- *Rule 7.* Each write, held up in its body, in the queue or as it saves, while its caller loses
+  their token or their roles.
 - The whole report, each status and each inbox, against a plain model with two projects, changing
   roles and small pages.
 - Approvals that race transmittals: in simulation, on two real copies of the server, and against a
@@ -143,4 +145,4 @@ project's row first, or the report may take the wrong one for the last.
 
 The report reads all of a project's acknowledgments. With 1,000 sheets that 200 recipients had each
 acknowledged 30 times, a page took about 3 seconds. So did a page about one sheet with 1,000
-revisions. Three of the scripts in test/ need `psql`, and are skipped without it.
+revisions. Most of the scripts in test/ need `psql`, and are skipped without it.

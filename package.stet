@@ -9,6 +9,9 @@ limits src/main.stet
   only src/access may use server/tables
   nobody may use db.unchecked
 
+  // A plain SignedIn may have a token that has since been revoked. Take a caller from src/access.
+  nobody may use http.SignedIn.admit
+
   // Each of these writes has a rule, which the one module proves.
   only src/checks may use src/access.new_checks
   only src/transmittals may use src/access.new_items

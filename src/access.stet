@@ -15,24 +15,64 @@ import server/verbs
 
 // ## Signing in
 
-// The administrator has no account, and so can't hold a role in any project.
-pub type Admin = Staff<Text>
+// Whom a request's token named as it arrived. The administrator has no account, and so can't hold a
+// role in any project.
+pub type Identity = admin | account(id: Int, token_hash: [u8; 32])
+
+// The library keeps each caller's idempotency keys under this.
+fn Identity.name(self) -> Text {
+  match self {
+    :admin => admin_setting
+    :account(id, _) => "{id}"
+  }
+}
+
+pub type Admin = Staff<Identity>
 pub const admin_rank = 1
+const admin_setting = "ADMIN_TOKEN"
 
 data TokenOwner is Row { id: Int }
 
 // The administrator's token is a setting. Every other is stored, as its hash.
-pub fn sign_in(request: http.SignInRequest, admin_token: keys.Key) -> auth.SignIn<Text> {
-  proof = auth.verify_key("ADMIN_TOKEN", request.bearer(), admin_token) catch e {
+pub fn sign_in(request: http.SignInRequest, admin_token: keys.Key) -> auth.SignIn<Identity> {
+  proof = auth.verify_key(admin_setting, request.bearer(), admin_token) catch e {
     return auth.key_unavailable(e)
   }
 
-  if proof is not none { return auth.by_proof(proof, admin_rank) }
+  if proof is not none {
+    return auth.by_proof_lookup_with_id(
+      proof,
+      _ => :found(Identity.admin, admin_rank),
+      Identity.name,
+    )
+  }
 
-  auth.by_hash(request.bearer(), hash => {
-    owner = Accounts.whole().find_by_token<TokenOwner>("token_hash", hash) else return :unknown
-    :found("{owner.id}", 0)
-  })
+  auth.by_hash_with_id(request.bearer(), find_account, Identity.name)
+}
+
+fn find_account(take hash: [u8; 32]) -> auth.LookupResult<Identity> {
+  owner = Accounts.whole().find_by_token<TokenOwner>("token_hash", hash) else return :unknown
+  :found(:account(owner.id, hash), 0)
+}
+
+// A request can wait a long time after it's signed in, for its body or for its turn. So its
+// transaction checks the token again. In a change, the token then can't end before the commit.
+fn hold_token(by: SignedIn<Identity>, edit tx: Tx) {
+  :account(_, hash) = by.id else fail error.forbidden()
+  tx.lock(by.owner())
+  _ = tx.one<Int>("select id from {Accounts.readable(by.owner())} where token_hash = {hash}")
+    else fail error.new(401)
+}
+
+// Anyone who has an account.
+pub check User { me: auth.Owner }
+
+pub User is verbs.Caller<Identity> {
+  checks = ["account"]
+  fn admit(take by: SignedIn<Identity>, _given: (), edit tx: Tx) -> User {
+    hold_token(by, edit tx)
+    User { me: by.owner() }
+  }
 }
 
 // ## Callers in a project
@@ -57,9 +97,10 @@ fn Seat.account_id(self) -> Int {
 
 // In a change, this also locks the project until the commit. So what a handler reads of the project
 // is still true when its write is saved.
-fn take_seat(by: SignedIn<Text>, given: InProject, edit tx: Tx) -> Seat {
+fn take_seat(by: SignedIn<Identity>, given: InProject, edit tx: Tx) -> Seat {
   if by.role == admin_rank { fail error.not_found() }
   (project, roles) = Members.admit_in(edit tx, by.owner(), "{given.project}")
+  hold_token(by, edit tx)
   if roles == (Roles {}) { fail error.not_found() }
   Seat { project, me: by.owner(), roles }
 }
@@ -67,9 +108,9 @@ fn take_seat(by: SignedIn<Text>, given: InProject, edit tx: Tx) -> Seat {
 // A manager, a drafter or a checker. They may read the project's whole register.
 pub check Office { seat: Seat }
 
-pub Office is verbs.Caller<Text> {
+pub Office is verbs.Caller<Identity> {
   checks = ["office"]
-  fn admit(take by: SignedIn<Text>, given: InProject, edit tx: Tx) -> Office {
+  fn admit(take by: SignedIn<Identity>, given: InProject, edit tx: Tx) -> Office {
     seat = take_seat(by, given, edit tx)
     if not (seat.roles.manager or seat.roles.drafter or seat.roles.checker) {
       fail error.forbidden()
@@ -81,9 +122,9 @@ pub Office is verbs.Caller<Text> {
 
 pub check Drafter { pub readonly office: Office }
 
-pub Drafter is verbs.Caller<Text> {
+pub Drafter is verbs.Caller<Identity> {
   checks = ["drafter"]
-  fn admit(take by: SignedIn<Text>, given: InProject, edit tx: Tx) -> Drafter {
+  fn admit(take by: SignedIn<Identity>, given: InProject, edit tx: Tx) -> Drafter {
     seat = take_seat(by, given, edit tx)
     if not seat.roles.drafter { fail error.forbidden() }
     Drafter { office: Office { seat } }
@@ -92,9 +133,9 @@ pub Drafter is verbs.Caller<Text> {
 
 pub check Checker { pub readonly office: Office, pub readonly id: Int }
 
-pub Checker is verbs.Caller<Text> {
+pub Checker is verbs.Caller<Identity> {
   checks = ["checker"]
-  fn admit(take by: SignedIn<Text>, given: InProject, edit tx: Tx) -> Checker {
+  fn admit(take by: SignedIn<Identity>, given: InProject, edit tx: Tx) -> Checker {
     // The id that's compared with a revision's author is the one that's saved as its checker.
     claim if succeeds { result.office.seat.me.id.to_int() == some(result.id) }
 
@@ -107,9 +148,9 @@ pub Checker is verbs.Caller<Text> {
 
 pub check Manager { pub readonly office: Office }
 
-pub Manager is verbs.Caller<Text> {
+pub Manager is verbs.Caller<Identity> {
   checks = ["manager"]
-  fn admit(take by: SignedIn<Text>, given: InProject, edit tx: Tx) -> Manager {
+  fn admit(take by: SignedIn<Identity>, given: InProject, edit tx: Tx) -> Manager {
     seat = take_seat(by, given, edit tx)
     if not seat.roles.manager { fail error.forbidden() }
     Manager { office: Office { seat } }
@@ -119,9 +160,9 @@ pub Manager is verbs.Caller<Text> {
 // This holds no Office, so it reaches only the functions under "A recipient's own packages".
 pub check Recipient { seat: Seat }
 
-pub Recipient is verbs.Caller<Text> {
+pub Recipient is verbs.Caller<Identity> {
   checks = ["recipient"]
-  fn admit(take by: SignedIn<Text>, given: InProject, edit tx: Tx) -> Recipient {
+  fn admit(take by: SignedIn<Identity>, given: InProject, edit tx: Tx) -> Recipient {
     seat = take_seat(by, given, edit tx)
     if not seat.roles.recipient { fail error.forbidden() }
     Recipient { seat }
@@ -144,6 +185,12 @@ pub Accounts is row_ids.Table {
 
 pub fn all_accounts(admin: Admin) -> sql.Writable<Accounts, sql.Everyone> {
   Accounts.whole().for_staff(admin)
+}
+
+// Waits for the account's writes that are under way, so none is saved after its token has ended.
+pub fn set_token_hash(admin: Admin, edit tx: Tx, account: Id<Accounts>, hash: [u8; 32]?) {
+  tx.lock(http.owner_for(admin, "{account}"))
+  tx.must_change("update {all_accounts(admin)} set token_hash = {hash} where id = {account}")
 }
 
 pub data AccountName is Row { id: Id<Accounts>, name: Text }
@@ -190,10 +237,9 @@ pub fn all_members(admin: Admin) -> sql.Writable<Members, sql.Everyone> {
   Members.whole().for_staff(admin)
 }
 
-pub fn own_projects(user: SignedIn<Text>) -> sql.Rows<Projects> {
-  if user.role == admin_rank { fail error.forbidden() }
-  held = Members.rows_naming(user.owner()).where("manager or drafter or checker or recipient")
-  Projects.readable_in(Members.tenants_of(user.owner()))
+pub fn own_projects(user: User) -> sql.Rows<Projects> {
+  held = Members.rows_naming(user.me).where("manager or drafter or checker or recipient")
+  Projects.readable_in(Members.tenants_of(user.me))
     .where("id in (select member.project_id from {held})")
 }
 

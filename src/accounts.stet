@@ -7,10 +7,10 @@ import server/http { Created }
 import server/row
 import server/row_ids { Id }
 import server/verbs { Verbs }
-import ./access { Accounts, Admin }
+import ./access { Accounts, Admin, Identity }
 import ./fields { Name, Paging }
 
-pub fn add_routes(edit router: http.Router<Text>) {
+pub fn add_routes(edit router: http.Router<Identity>) {
   router.change("POST /admin/accounts", add_account)
   router.query("GET /admin/accounts", list_accounts)
 
@@ -39,12 +39,10 @@ fn list_accounts(admin: Admin, edit tx: Tx, paging: Paging) -> Page<Account> {
 // The account's last token stops working.
 fn replace_token(admin: Admin, edit tx: Tx, account: Id<Accounts>) -> http.Response {
   token = auth.new_token()
-  tx.must_change(
-    "update {access.all_accounts(admin)} set token_hash = {token.hash} where id = {account}"
-  )
+  access.set_token_hash(admin, edit tx, account, token.hash)
   http.json_with_token(201, "token", token)
 }
 
 fn revoke_token(admin: Admin, edit tx: Tx, account: Id<Accounts>) {
-  tx.must_change("update {access.all_accounts(admin)} set token_hash = null where id = {account}")
+  access.set_token_hash(admin, edit tx, account, none)
 }

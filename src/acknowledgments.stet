@@ -7,11 +7,11 @@ import server/db { Page, Tx }
 import server/http
 import server/row_ids { Id }
 import server/verbs { Verbs }
-import ./access { Accounts, Item, Office, Recipient, Transmittals }
+import ./access { Accounts, Identity, Item, Office, Recipient, Transmittals }
 import ./fields { Paging }
 import ./transmittals { Cover }
 
-pub fn add_routes(edit router: http.Router<Text>) {
+pub fn add_routes(edit router: http.Router<Identity>) {
   router.query("GET /projects/:project/inbox", list_packages)
   router.query("GET /projects/:project/inbox/:transmittal", show_package)
 

@@ -5,12 +5,12 @@ import server/db { Tx }
 import server/http { Created }
 import server/row_ids { Id }
 import server/verbs { Verbs }
-import ./access { Checker, Revisions }
+import ./access { Checker, Identity, Revisions }
 import ./fields { Remark }
 import ./revisions { Revision }
 import ./rules { CheckRefusal, Standing, Verdict }
 
-pub fn add_routes(edit router: http.Router<Text>) {
+pub fn add_routes(edit router: http.Router<Identity>) {
   router.change("POST /projects/:project/revisions/:revision/check", check_revision)
 }
 

@@ -9,7 +9,7 @@ import server/config
 import server/db { Db }
 import server/http
 import server/tables
-import ./access
+import ./access { Identity }
 import ./accounts
 import ./acknowledgments
 import ./checks
@@ -44,7 +44,7 @@ claim before access.new_acknowledgments(_) inside db.change { access.take_seat r
 // Nothing turns that lock off.
 claim before tables.Admits.admit_in(_, _, _, lock) { lock is none }
 
-fn add_routes(edit router: http.Router<Text>) {
+fn add_routes(edit router: http.Router<Identity>) {
   accounts.add_routes(edit router)
   projects.add_routes(edit router)
   sheets.add_routes(edit router)

@@ -3,14 +3,14 @@ import error
 import json { Json }
 import sql { Row }
 import server/db { Page, Tx }
-import server/http { Created, SignedIn }
+import server/http { Created }
 import server/row
 import server/row_ids { Id }
 import server/verbs { Verbs }
-import ./access { AccountName, Accounts, Admin, Office, Projects, Roles }
+import ./access { AccountName, Accounts, Admin, Identity, Office, Projects, Roles, User }
 import ./fields { Name, Paging }
 
-pub fn add_routes(edit router: http.Router<Text>) {
+pub fn add_routes(edit router: http.Router<Identity>) {
   router.change("POST /admin/projects", add_project)
   router.query("GET /admin/projects", list_all_projects)
   router.change("PUT /admin/projects/:project/members/:account", set_roles)
@@ -36,7 +36,7 @@ fn list_all_projects(admin: Admin, edit tx: Tx, paging: Paging) -> Page<Project>
   tx.page<Project>(access.all_projects(admin), "id", paging.page())
 }
 
-fn list_own_projects(user: SignedIn<Text>, edit tx: Tx, paging: Paging) -> Page<Project> {
+fn list_own_projects(user: User, edit tx: Tx, paging: Paging) -> Page<Project> {
   tx.page<Project>(access.own_projects(user), "id", paging.page())
 }
 

@@ -5,11 +5,11 @@ import sql { Row }
 import server/db { Page, Tx }
 import server/http
 import server/verbs { Verbs }
-import ./access { Manager, Office }
+import ./access { Identity, Manager, Office }
 import ./fields { Paging }
 import ./sheets
 
-pub fn add_routes(edit router: http.Router<Text>) {
+pub fn add_routes(edit router: http.Router<Identity>) {
   router.query("GET /projects/:project/superseded-acknowledgments", list_superseded)
 }
 

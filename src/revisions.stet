@@ -7,12 +7,12 @@ import server/db { Page, Tx }
 import server/http { Created }
 import server/row_ids { Id }
 import server/verbs { Verbs }
-import ./access { Drafter, Office, Revisions, Sheets }
+import ./access { Drafter, Identity, Office, Revisions, Sheets }
 import ./fields { FileLocation, Label, Paging, Remark, Sha256 }
 import ./rules { Standing, Status, Verdict }
 import ./sheets
 
-pub fn add_routes(edit router: http.Router<Text>) {
+pub fn add_routes(edit router: http.Router<Identity>) {
   router.change("POST /projects/:project/sheets/:sheet/revisions", register)
   router.query("GET /projects/:project/sheets/:sheet/revisions", list_history)
   router.query("GET /projects/:project/revisions/:revision", show_revision)

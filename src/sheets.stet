@@ -6,10 +6,10 @@ import server/db { Page, Tx }
 import server/http { Created }
 import server/row_ids { Id }
 import server/verbs { Verbs }
-import ./access { Drafter, Office, Revisions, Sheets }
+import ./access { Drafter, Identity, Office, Revisions, Sheets }
 import ./fields { Name, Paging, SheetNumber }
 
-pub fn add_routes(edit router: http.Router<Text>) {
+pub fn add_routes(edit router: http.Router<Identity>) {
   router.change("POST /projects/:project/sheets", add_sheet)
   router.query("GET /projects/:project/sheets", list_sheets)
   router.query("GET /projects/:project/sheets/:sheet", show_sheet)

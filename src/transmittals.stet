@@ -8,12 +8,12 @@ import server/http { Created }
 import server/row
 import server/row_ids { Id }
 import server/verbs { Verbs }
-import ./access { Accounts, Drafter, Item, Office, Transmittals }
+import ./access { Accounts, Drafter, Identity, Item, Office, Transmittals }
 import ./fields { Name, Paging, RecipientIds, Remark, RevisionIds }
 import ./revisions
 import ./rules { IssueRefusal, Standing }
 
-pub fn add_routes(edit router: http.Router<Text>) {
+pub fn add_routes(edit router: http.Router<Identity>) {
   router.change("POST /projects/:project/transmittals", issue)
   router.query("GET /projects/:project/transmittals", list_transmittals)
   router.query("GET /projects/:project/transmittals/:transmittal", show_transmittal)
