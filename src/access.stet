@@ -233,7 +233,11 @@ pub fn all_projects(admin: Admin) -> sql.Writable<Projects, sql.Everyone> {
   Projects.whole().for_staff(admin)
 }
 
-pub fn all_members(admin: Admin) -> sql.Writable<Members, sql.Everyone> {
+pub fn all_members(admin: Admin) -> sql.Rows<Members> {
+  Members.whole().for_staff(admin).read_only()
+}
+
+pub fn editable_members(admin: Admin) -> sql.Writable<Members, sql.Everyone> {
   Members.whole().for_staff(admin)
 }
 

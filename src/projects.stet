@@ -51,7 +51,7 @@ fn set_roles(
   _ = error.found(tx.find<Project>(access.all_projects(admin), project))
   _ = error.found(tx.find<AccountName>(access.all_accounts(admin), account))
   tx.execute("""
-    insert into {access.all_members(admin)}
+    insert into {access.editable_members(admin)}
       (project_id, account_id, manager, drafter, checker, recipient)
     values
       ({project}, {account}, {roles.manager}, {roles.drafter}, {roles.checker}, {roles.recipient})
