@@ -105,9 +105,9 @@ was given. That the SQL reads and saves the right ones is only tested.
   that they last acknowledged is earlier than the current one. It names that acknowledgment, and
   says truly whether they were sent the replacement, and have acknowledged it. Choosing whom to look
   at is only tested, so no proof says that nobody is missed.
-- *The lock.* Those reads for a transmittal or a check, and each new revision or acknowledgment,
-  follow the call that locks the project, in the same transaction. That the call makes changes take
-  turns is only tested.
+- *The lock.* Those reads for a transmittal or a check, and each new revision, acknowledgment or
+  change of roles, follow a call that locks the project, in the same transaction. That the call
+  makes changes take turns is only tested.
 
 **Checked as the server runs,** and the request fails with 500 if it isn't so:
 - A sheet's latest approval, as it was read, doesn't contradict the revision's own verdict.
@@ -132,7 +132,7 @@ project's row first, or the report may take the wrong one for the last.
   Another project's replies don't depend on this one's packages. Gaps in ids and numbers do show how
   many there are, and timing isn't compared.
 - *Rule 7.* Each write, held up in its body, in the queue or as it saves, while its caller loses
-  their token or their roles.
+  their token or their roles. A transmittal that races the removal of its recipient.
 - The whole report, each status and each inbox, against a plain model with two projects, changing
   roles and small pages.
 - Approvals that race transmittals: in simulation, on two real copies of the server, and against a

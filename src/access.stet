@@ -237,6 +237,12 @@ pub fn all_members(admin: Admin) -> sql.Rows<Members> {
   Members.whole().for_staff(admin).read_only()
 }
 
+// Takes the lock that a seat does, so the administrator's change takes its turn among the
+// project's.
+pub fn lock_project(_admin: Admin, edit tx: Tx, project: Id<Projects>) {
+  tx.lock(error.found(owned.owner_by_row_in(edit tx, Projects.whole(), "id", project)))
+}
+
 pub fn editable_members(admin: Admin) -> sql.Writable<Members, sql.Everyone> {
   Members.whole().for_staff(admin)
 }

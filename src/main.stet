@@ -41,8 +41,8 @@ claim before revisions.find_standings(_, _, _) inside db.change { access.take_se
 claim before access.new_revisions(_) inside db.change { access.take_seat returned _ }
 claim before access.new_acknowledgments(_) inside db.change { access.take_seat returned _ }
 
-// Writes rest on who holds which role, so the administrator takes a lock before changing that.
-claim before access.editable_members(_) inside db.change { db.Tx.lock returned _ }
+// Writes rest on who holds which role, so the administrator locks the project to change that.
+claim before access.editable_members(_) inside db.change { access.lock_project returned _ }
 
 // Nothing turns a seat's lock off.
 claim before tables.Admits.admit_in(_, _, _, lock) { lock is none }

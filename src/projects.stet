@@ -48,7 +48,7 @@ fn set_roles(
   account: Id<Accounts>,
   roles: Roles,
 ) {
-  _ = error.found(tx.find<Project>(access.all_projects(admin), project))
+  access.lock_project(admin, edit tx, project)
   _ = error.found(tx.find<AccountName>(access.all_accounts(admin), account))
   tx.execute("""
     insert into {access.editable_members(admin)}
