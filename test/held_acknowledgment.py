@@ -65,3 +65,16 @@ with connect() as lock, serve(port) as one, serve(port + 1) as other, ThreadPool
     pending = register("F")
     overtake(e, lambda: approve(pending))
     assert report() == [("E", "F")]
+
+    # Another program that takes the lock in README.md isn't overtaken either.
+    g, h, _ = (send(label) for label in "GHI")
+    lock.run("begin")
+    lock.run("select from project where id = 1 for update")
+    lock.run(f"""
+        insert into acknowledgment (project_id, transmittal_id, recipient_id)
+        values (1, {g}, {rae})""")
+    second = pool.submit(acknowledge, one, h)
+    lock.wait_until_blocking(second)
+    lock.run("commit")
+    second.result()
+    assert report() == [("H", "I")]
