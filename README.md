@@ -122,8 +122,9 @@ was given. That the SQL reads and saves the right ones is only tested.
   deleted.
 - Only someone who was sent a package has an acknowledgment of it, and only one.
 
-The database doesn't keep acknowledgments in order. Another program that adds them has to lock the
-project's row first, or the report may take the wrong one for the last.
+The database doesn't keep acknowledgments in order. Another program that adds one has to lock the
+recipient's row in `member` first, `for update`, or the report may take the wrong one for the last.
+Locking the row in `project` won't do, since the server's lock on a project is an advisory one.
 
 **Only tested:**
 - Sign-in, and each mix of roles on each of a project's routes.
@@ -138,7 +139,7 @@ project's row first, or the report may take the wrong one for the last.
 - Approvals that race transmittals: in simulation, on two real copies of the server, and against a
   program that skips the lock, at each isolation level.
 - Acknowledgments that race each other, an approval or the report, and one that's held uncommitted
-  while another tries to overtake it.
+  while another tries to overtake it, where either may be another program's.
 - That a retried transmittal goes out once and whole, through crashes and lost replies.
 - That the report reads at most two rows for each item and recipient, on two projects of 1,000
   sheets, with and without Postgres's statistics.

@@ -12,6 +12,8 @@ sys.path.insert(0, os.path.join(os.path.dirname(__file__), "support"))
 from database import connect
 from register import serve
 
+NOT_AVAILABLE = "55P03"
+
 port = int(os.environ["PORT"])
 with connect() as lock, serve(port) as one, serve(port + 1) as other, ThreadPoolExecutor() as pool:
     project = one.add_project("Bridge")
@@ -67,9 +69,10 @@ with connect() as lock, serve(port) as one, serve(port + 1) as other, ThreadPool
     assert report() == [("E", "F")]
 
     # Another program that takes the lock in README.md isn't overtaken either.
+    lock_recipient = f"select from member where project_id = 1 and account_id = {rae} for update"
     g, h, _ = (send(label) for label in "GHI")
     lock.run("begin")
-    lock.run("select from project where id = 1 for update")
+    lock.run(lock_recipient)
     lock.run(f"""
         insert into acknowledgment (project_id, transmittal_id, recipient_id)
         values (1, {g}, {rae})""")
@@ -78,3 +81,13 @@ with connect() as lock, serve(port) as one, serve(port + 1) as other, ThreadPool
     lock.run("commit")
     second.result()
     assert report() == [("H", "I")]
+
+    # Nor can it overtake the server, which holds that row until its own is saved.
+    j = send("J")
+    lock.run("begin")
+    lock.run(f"select from delivery where transmittal_id = {j} for update")
+    first = pool.submit(acknowledge, one, j)
+    lock.wait_until_blocking(first)
+    assert lock.send(f"{lock_recipient} nowait")[0] == NOT_AVAILABLE
+    lock.send("rollback")
+    first.result()
