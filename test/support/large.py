@@ -1,0 +1,81 @@
+"""Builds large projects, and counts the rows that Postgres reads."""
+import time
+
+TABLES = "account member sheet revision revision_check transmittal item delivery acknowledgment"
+
+
+class Project:
+    """People are added through the server, and the rest straight to the database, for speed."""
+
+    def __init__(self, server, database, name, sheets, recipients):
+        self.database, self.sheets = database, sheets
+        self.name, self.path = name, server.add_project(name)
+        self.id = int(self.path.split("/")[-1])
+        _, self.manager = server.add_member(self.path, "Max", "manager")
+        self.drafter, _ = server.add_member(self.path, "Dee", "drafter")
+        self.checker, _ = server.add_member(self.path, "Cho", "checker")
+        self.people = [server.add_member(self.path, "R", "recipient")[0] for _ in range(recipients)]
+        self.sequence = self.issues = 0
+        self.database.run(f"""
+            insert into sheet (project_id, number, title)
+            select {self.id}, n, 'Plan' from generate_series(1, {self.sheets}) n""")
+
+    def revise_every_sheet(self):
+        self.sequence += 1
+        self.database.run(f"""
+            with added as (
+              insert into revision (project_id, sheet_id, sequence, label, description,
+                file_location, file_sha256, author_id)
+              select project_id, id, {self.sequence}, {self.sequence}, '', 'a.pdf',
+                repeat('0', 64), {self.drafter}
+              from sheet where project_id = {self.id} returning id)
+            insert into revision_check
+            select {self.id}, id, 'approved', '', {self.checker} from added""")
+
+    def issue_every_sheet(self, packages, acknowledged_by):
+        self.issues += 1
+        first = self.issues * packages
+        covers = f"(select * from transmittal where project_id = {self.id} and number >= {first})"
+        for statement in [
+            "begin",
+            f"""insert into transmittal
+                  (project_id, number, subject, note, item_count, recipient_count, issued_by)
+                select {self.id}, n, 'Plans', '', {self.sheets // packages}, {len(self.people)},
+                  {self.drafter}
+                from generate_series({first}, {first + packages - 1}) n""",
+            f"""insert into item select {self.id}, cover.id, sheet_id, revision.id
+                from {covers} cover join revision using (project_id)
+                where sequence = {self.sequence} and sheet_id % {packages} = number - {first}""",
+            f"""insert into delivery
+                select {self.id}, id, unnest(array{self.people}) from {covers} cover""",
+            f"""insert into acknowledgment (project_id, transmittal_id, recipient_id)
+                select {self.id}, id, unnest(array{acknowledged_by}) from {covers} cover""",
+            "commit",
+        ]:
+            self.database.run(statement)
+
+
+def stop_gathering_statistics(database):
+    for table in TABLES.split():
+        database.run(f"alter table {table} set (autovacuum_enabled = false)")
+
+
+def gather_statistics(database):
+    database.run(f"analyze {', '.join(TABLES.split())}")
+
+
+def rows_read(database):
+    """A session's counts are saved when it ends, so this waits for the server's to."""
+    others = """
+        select count(*) from pg_stat_activity
+        where datname = current_database() and backend_type = 'client backend'
+          and pid <> pg_backend_pid()"""
+    deadline = time.monotonic() + 60
+    while database.run(others) != "0":
+        assert time.monotonic() < deadline
+        time.sleep(0.05)
+    time.sleep(1.1)  # This session saves its own at most once a second.
+    database.run("select")
+    return int(database.run("""
+        select (select sum(seq_tup_read) from pg_stat_user_tables)
+          + (select sum(idx_tup_read) from pg_stat_user_indexes)"""))
