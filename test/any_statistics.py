@@ -1,5 +1,10 @@
 #!/usr/bin/env python3
-"""Guards a package's speed in a project that's newer than Postgres's statistics."""
+"""Guards each of a project's routes against a bad plan, whatever Postgres knows of the project.
+
+The work has to grow with the project's size, and not with its square. This counts the rows that
+Postgres reads, which doesn't depend on the machine.
+"""
+import itertools
 import os
 import sys
 
@@ -8,28 +13,119 @@ from database import connect
 from large import Project, gather_statistics, rows_read, stop_gathering_statistics
 from register import serve
 
-PORT = int(os.environ["PORT"])
+PORT, RECIPIENTS = int(os.environ["PORT"]), 5
+FILE = {"file_location": "deck.pdf", "file_sha256": "0" * 64}
+SHAPES = [
+    # name, sheets, issues of each, packages in an issue, and later revisions that are unchecked
+    ("whole sets", 1000, 2, 1, 0),
+    ("small packages", 1000, 2, 200, 0),
+    ("one long history", 1, 150, 1, 500),
+]
+names = (f"X{n}" for n in itertools.count())
 
 
-def add_project():
+def add_projects():
     with serve(PORT) as server:
-        project = Project(server, database, "whole sets", sheets=1000, recipients=5)
-    for _ in range(3):
+        projects = [Project(server, database, *shape[:2], RECIPIENTS) for shape in SHAPES]
+    for project, (_, _, issues, packages, unchecked) in zip(projects, SHAPES):
+        for _ in range(issues):
+            project.revise_every_sheet()
+            project.issue_every_sheet(packages, project.people[1:])
         project.revise_every_sheet()
-        project.issue_every_sheet(1, project.people)
-    return project
+        for _ in range(unchecked):
+            project.revise_every_sheet(is_approved=False)
+    return projects
+
+
+def add_tiny_projects(count):
+    """Each has a row in every table."""
+    database.run(f"""
+        with added as (
+          insert into project (name) select 'Shed' from generate_series(1, {count}) returning id),
+        joined as (
+          insert into member select id, person, true, true, true, true
+          from added, generate_series(1, 2) person),
+        sheets as (
+          insert into sheet (project_id, number, title)
+          select id, 1, 'Plan' from added returning *),
+        revisions as (
+          insert into revision (project_id, sheet_id, sequence, label, description, file_location,
+            file_sha256, author_id)
+          select project_id, id, 1, 'A', '', 'a.pdf', '', 1 from sheets returning *),
+        checks as (
+          insert into revision_check select project_id, id, 'approved', '', 2 from revisions),
+        covers as (
+          insert into transmittal
+            (project_id, number, subject, note, item_count, recipient_count, issued_by)
+          select id, 1, 'Plans', '', 1, 1, 1 from added returning *),
+        items as (
+          insert into item select project_id, covers.id, sheet_id, revisions.id
+          from covers join revisions using (project_id)),
+        sent as (insert into delivery select project_id, id, 2 from covers)
+        insert into acknowledgment (project_id, transmittal_id, recipient_id)
+        select project_id, id, 2 from covers""")
+
+
+def call_every_route(server, project, current):
+    def call(token, method, path, body=None):
+        return server.call(token, method, project.path + path, body)
+
+    manager, recipient = project.manager, project.tokens[project.people[0]]
+    drafter, checker = project.tokens[project.drafter], project.tokens[project.checker]
+    sheet = call(manager, "GET", "/sheets")["items"][0]
+    package = call(recipient, "GET", "/inbox")["items"][0]["id"]
+    for path in [
+        "/members",
+        f"/sheets/{sheet['id']}",
+        f"/sheets/{sheet['id']}/revisions",
+        f"/revisions/{sheet['current_revision_id']}",
+        "/pending-revisions",
+        "/transmittals",
+        f"/transmittals/{package}",
+        f"/transmittals/{package}/acknowledgments",
+        "/superseded-acknowledgments",
+    ]:
+        call(manager, "GET", path)
+    call(recipient, "GET", f"/inbox/{package}")
+    call(recipient, "POST", f"/inbox/{package}/acknowledgment")
+
+    body = {"subject": "Plans", "revision_ids": current, "recipient_ids": project.people}
+    call(drafter, "POST", "/transmittals", body)
+    added = call(drafter, "POST", "/sheets", {"number": next(names), "title": "Pier"})["id"]
+    revision = call(drafter, "POST", f"/sheets/{added}/revisions", {"label": "A", **FILE})["id"]
+    call(checker, "POST", f"/revisions/{revision}/check", {"verdict": "approved"})
+
+
+def check(projects, statistics):
+    for project in projects:
+        current = database.run(f"""
+            select max(id) from revision
+            where project_id = {project.id} and sequence <= {project.last_approved} and label <> 'A'
+            group by sheet_id""")
+        size = int(database.run(f"""
+            select (select count(*) from revision where project_id = {project.id})
+              + (select count(*) from item where project_id = {project.id})"""))
+        before = rows_read(database)
+        with serve(PORT) as server:
+            call_every_route(server, project, [int(each) for each in current.split()])
+        rows = rows_read(database) - before
+        line = f"{rows:11,} rows for {size:5,} revisions and items  {project.name}, {statistics}"
+        print(line)
+        if not 0 < rows <= 100 * size:
+            too_many.append(line)
 
 
 with connect() as database:
+    too_many = []
     with serve(PORT):
         stop_gathering_statistics(database)
-    add_project()
+    check(add_projects(), "with no statistics")
     gather_statistics(database)
-    project = add_project()
-
-    package = database.run("select max(id) from transmittal")
-    before = rows_read(database)
-    with serve(PORT) as server:
-        server.call(project.manager, "GET", f"{project.path}/transmittals/{package}")
-    rows = rows_read(database) - before
-    assert rows <= 20 * project.sheets, rows
+    projects = add_projects()
+    check(projects, "with statistics for other projects only")
+    gather_statistics(database)
+    check(projects, "with fresh statistics")
+    add_tiny_projects(300)
+    gather_statistics(database)
+    check(projects, "among many tiny projects")
+    assert not too_many, "\n".join([f"{len(too_many)} read too many"] + too_many)

@@ -12,16 +12,18 @@ class Project:
         self.name, self.path = name, server.add_project(name)
         self.id = int(self.path.split("/")[-1])
         _, self.manager = server.add_member(self.path, "Max", "manager")
-        self.drafter, _ = server.add_member(self.path, "Dee", "drafter")
-        self.checker, _ = server.add_member(self.path, "Cho", "checker")
-        self.people = [server.add_member(self.path, "R", "recipient")[0] for _ in range(recipients)]
-        self.sequence = self.issues = 0
+        roles = ["drafter", "checker"] + ["recipient"] * recipients
+        self.tokens = dict(server.add_member(self.path, role, role) for role in roles)
+        self.drafter, self.checker, *self.people = self.tokens
+        self.sequence = self.last_approved = self.issues = 0
         self.database.run(f"""
             insert into sheet (project_id, number, title)
             select {self.id}, n, 'Plan' from generate_series(1, {self.sheets}) n""")
 
-    def revise_every_sheet(self):
+    def revise_every_sheet(self, is_approved=True):
         self.sequence += 1
+        if is_approved:
+            self.last_approved = self.sequence
         self.database.run(f"""
             with added as (
               insert into revision (project_id, sheet_id, sequence, label, description,
@@ -30,7 +32,7 @@ class Project:
                 repeat('0', 64), {self.drafter}
               from sheet where project_id = {self.id} returning id)
             insert into revision_check
-            select {self.id}, id, 'approved', '', {self.checker} from added""")
+            select {self.id}, id, 'approved', '', {self.checker} from added where {is_approved}""")
 
     def issue_every_sheet(self, packages, acknowledged_by):
         self.issues += 1
@@ -74,7 +76,10 @@ def rows_read(database):
     while database.run(others) != "0":
         assert time.monotonic() < deadline
         time.sleep(0.05)
-    time.sleep(1.1)  # This session saves its own at most once a second.
+    if int(database.run("show server_version_num")) >= 150000:
+        database.run("select pg_stat_force_next_flush()")
+    else:
+        time.sleep(1.1)  # This session saves its own at most once a second.
     database.run("select")
     return int(database.run("""
         select (select sum(seq_tup_read) from pg_stat_user_tables)
