@@ -95,10 +95,21 @@ fn Seat.account_id(self) -> Int {
   @me.id.to_int() else panic("sign_in gives a member their account's number")
 }
 
+// If Postgres's statistics are older than a project, it expects that to have one row in each table,
+// and reads all of them for every row of a join. A generic plan doesn't look at the project's id.
+// It can't see a page's limit either, and so would often spend a second compiling a quick query.
+fn plan_for_any_project(edit tx: Tx) {
+  _ = tx.one<Text>("""
+    select set_config('plan_cache_mode', 'force_generic_plan', true)
+      || set_config('jit', 'off', true)
+    """)
+}
+
 // In a change, this also locks the project until the commit. So what a handler reads of the project
 // is still true when its write is saved.
 fn take_seat(by: SignedIn<Identity>, given: InProject, edit tx: Tx) -> Seat {
   if by.role == admin_rank { fail error.not_found() }
+  plan_for_any_project(edit tx)
   (project, roles) = Members.admit_in(edit tx, by.owner(), "{given.project}")
   hold_token(by, edit tx)
   if roles == (Roles {}) { fail error.not_found() }
