@@ -10,7 +10,7 @@ import server/verbs { Verbs }
 import ./access { Drafter, Identity, Office, Revisions, Sheets }
 import ./fields { FileLocation, Label, Paging, Remark, Sha256 }
 import ./rules { Standing, Status, Verdict }
-import ./sheets
+import ./sheets { Sheet }
 
 pub fn add_routes(edit router: http.Router<Identity>) {
   router.change("POST /projects/:project/sheets/:sheet/revisions", register)
@@ -38,12 +38,30 @@ data Stored is Row {
   checked_at: Moment?,
 }
 
+const stored_columns: Sql = """
+  revision.id, sheet_id, author_id, sequence, verdict, current_sequence, label, description,
+  file_location, file_sha256, registered_at, checker_id, comment, checked_at
+  """
+
+// This is for finding revisions by id. It may search a sheet's history again for each of them.
 fn stored(office: Office) -> sql.Rows<Stored> {
   """
-    select revision.id, sheet_id, author_id, sequence, verdict, current_sequence, label,
-      description, file_location, file_sha256, registered_at, checker_id, comment, checked_at
+    select {stored_columns}
     from {access.revisions(office)}
     join {sheets.with_current(office)} sheet on sheet.id = revision.sheet_id
+    left join {access.checks(office)} on revision_check.revision_id = revision.id
+    """
+}
+
+// This is for lists. Each `offset 0` fixes the order of the work, so that a sheet's current
+// revision is found just once.
+fn stored_under(office: Office, chosen: sql.Rows<Sheet>) -> sql.Rows<Stored> {
+  """
+    select {stored_columns}
+    from (select id, current_sequence from {chosen} sheet offset 0) sheet
+    join lateral (
+      select * from {access.revisions(office)} where revision.sheet_id = sheet.id offset 0
+    ) revision on true
     left join {access.checks(office)} on revision_check.revision_id = revision.id
     """
 }
@@ -128,12 +146,14 @@ fn register(
 
 fn list_history(office: Office, edit tx: Tx, sheet: Id<Sheets>, paging: Paging) -> Page<Revision> {
   _ = sheets.show_sheet(office, edit tx, sheet)
-  view_page(tx.page<Stored>(stored(office).where("sheet_id = {sheet}"), "sequence", paging.page()))
+  history = stored_under(office, sheets.with_current(office).where("id = {sheet}"))
+  view_page(tx.page<Stored>(history, "sequence", paging.page()))
 }
 
 // The revisions that are waiting for a check, oldest first.
 fn list_pending(office: Office, edit tx: Tx, paging: Paging) -> Page<Revision> {
-  pending = stored(office).where("verdict is null and sequence > coalesce(current_sequence, 0)")
+  pending = stored_under(office, sheets.with_current(office))
+    .where("verdict is null and sequence > coalesce(current_sequence, 0)")
   view_page(tx.page<Stored>(pending, "id", paging.page()))
 }
 
