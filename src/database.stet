@@ -195,5 +195,19 @@ pub Migrations is db.Schema {
     db_rules.on_delete("sheet_is_kept", "sheet", "false").ignorable(),
     db_rules.on_delete("account_is_kept", "account", "false").ignorable(),
     db_rules.on_update("account_keeps_its_id", "account", "new.id = old.id").ignorable(),
+
+    // Postgres may choose either index to find one acknowledgment, so each has to have its whole
+    // key.
+    db.step(
+      "index_acknowledgment_by_delivery",
+      """
+        create index concurrently if not exists acknowledgment_by_delivery
+          on acknowledgment (project_id, recipient_id, transmittal_id)
+        """,
+    ),
+    db.step(
+      "drop_acknowledgment_by_recipient",
+      "drop index concurrently if exists acknowledgment_by_recipient",
+    ).ignorable(),
   ]
 }

@@ -129,7 +129,10 @@ fn pairs_behind(office: Office) -> sql.Rows<Pair> {
     join lateral (
       select distinct on (item.sheet_id) item.sheet_id, item.revision_id
       from {access.acknowledgments(office)}
-      join {access.items(office)} on item.transmittal_id = acknowledgment.transmittal_id
+      join lateral (
+        select sheet_id, revision_id from {access.items(office)}
+        where item.transmittal_id = acknowledgment.transmittal_id offset 0
+      ) item on true
       where acknowledgment.recipient_id = person.id
       order by item.sheet_id, acknowledgment.id desc
     ) held on true
