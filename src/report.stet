@@ -92,6 +92,13 @@ fn line_for(pair: Pair, sent: [Sent]) -> Line? {
       )
   }
 
+  // The manager goes by names and labels, so those have to belong with the ids.
+  claim if result is some(line) {
+    line.recipient_name == pair.recipient_name
+      and line.sheet_number == pair.sheet_number
+      and line.replacement_label == pair.replacement_label
+  }
+
   held = try sent
     .filter(one => one.acknowledgment_id is not none)
     .max_by(one => one.acknowledgment_id else 0)
