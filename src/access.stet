@@ -61,7 +61,7 @@ fn hold_token(by: SignedIn<Identity>, edit tx: Tx) {
   :account(_, hash) = by.id else fail error.forbidden()
   tx.lock(by.owner())
   _ = tx.one<Int>("select id from {Accounts.readable(by.owner())} where token_hash = {hash}")
-    else fail error.new(401)
+    else fail error.new(401, "sign in to do this")
 }
 
 // Anyone who has an account.
