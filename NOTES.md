@@ -8,12 +8,16 @@
   with that sheet's current revision.
 - **Who "wrote" a revision?** The account that registered it. The service can't tell if a drafter
   registers a colleague's work, or if one person has two accounts. So only the administrator makes
-  accounts and gives roles.
+  accounts and gives roles. Nor does it compare files: if a colleague registers your file again,
+  with the same SHA-256, you may approve that revision. It could refuse that.
 - **Which is a revision's "replacement" after several approvals?** The sheet's current revision. A
   recipient who holds A and was sent B hasn't been sent the replacement once C is approved.
 - **May a recipient know how many packages others were sent?** We assume so. Transmittals are
   numbered in one series for each project, so gaps in a recipient's numbers count the rest. Ids are
   counters too, shared by all projects. Neither tells what was sent, or to whom.
+- **Should one caller's use be limited?** We assume that members are trusted not to flood the
+  service. Nothing limits what they store or how fast they ask, and all projects share the
+  database's connections.
 
 ## Rules that must always hold
 1. Only a sheet's current approved revision goes out, even if an approval and a transmittal arrive

@@ -143,7 +143,12 @@ Locking the row in `project` won't do, since the server's lock on a project is a
 - That a retried transmittal goes out once and whole, through crashes and lost replies.
 - That the report reads at most two rows for each item and recipient, on two projects of 1,000
   sheets, with and without Postgres's statistics.
+- That a project's routes together read at most 100 rows for each of its revisions and items, on
+  three shapes of project, whether the statistics are missing, fresh or older than the project.
 
 The report reads all of a project's acknowledgments. With 1,000 sheets that 200 recipients had each
-acknowledged 30 times, a page took about 3 seconds. So did a page about one sheet with 1,000
-revisions. Most of the scripts in test/ need `psql`, and are skipped without it.
+acknowledged 30 times, a page took about 2 seconds. So did a page about one sheet with 1,000
+revisions. Nothing limits how many a manager asks for at once, and 30 large ones held up other
+projects for 4 seconds.
+
+Most of the scripts in test/ need `psql`, and are skipped without it.
