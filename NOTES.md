@@ -1,23 +1,10 @@
 # Notes
 
 ## Open questions about the spec
-- **What did a recipient "last acknowledge" if they acknowledge packages out of order?** We go by the
-  time of the acknowledgment. Someone who acknowledges revision B, and then an older package with
-  revision A, is reported as holding A, since a false alarm costs less than a missed one. The line
-  says that they acknowledged the replacement too. It goes once they acknowledge a newer package
-  with that sheet's current revision.
 - **Who "wrote" a revision?** The account that registered it. The service can't tell if a drafter
   registers a colleague's work, or if one person has two accounts. So only the administrator makes
   accounts and gives roles. Nor does it compare files: if a colleague registers your file again,
   with the same SHA-256, you may approve that revision. It could refuse that.
-- **Which is a revision's "replacement" after several approvals?** The sheet's current revision. A
-  recipient who holds A and was sent B hasn't been sent the replacement once C is approved.
-- **May a recipient know how many packages others were sent?** We assume so. Transmittals are
-  numbered in one series for each project, so gaps in a recipient's numbers count the rest. Ids are
-  counters too, shared by all projects. Neither tells what was sent, or to whom.
-- **Should one caller's use be limited?** We assume that members are trusted not to flood the
-  service. Nothing limits what they store or how fast they ask, and all projects share the
-  database's connections.
 
 ## Rules that must always hold
 1. Only a sheet's current approved revision goes out, even if an approval and a transmittal arrive
@@ -47,3 +34,13 @@
 - Someone whose roles are taken away loses their access, even to packages that they were sent. They
   stay in the project's history, its list of members and the manager's report.
 - Someone who was sent a sheet and never acknowledged any revision of it isn't in that report.
+- What a recipient "last acknowledged" goes by the time of their first acknowledgment of each
+  package, even out of order. Someone who acknowledges revision B, and then an older package with
+  revision A, is reported as holding A, and as having acknowledged the replacement too. The line goes
+  once they acknowledge another package with that sheet's current revision.
+- A revision's replacement is its sheet's current revision. A recipient who holds A and was sent B
+  hasn't been sent the replacement once C is approved.
+- Gaps in transmittal numbers and in ids may show how many packages others were sent.
+- Members are trusted not to flood the service, so nothing limits what they store or how fast they
+  ask.
+- Another program that skips the project's lock may cause a 500, so long as nothing goes out.
