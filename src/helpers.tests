@@ -66,12 +66,13 @@ pub fn Member.add_sheet(self, number: Str) -> Reply {
   )
 }
 
-pub fn Member.register(self, sheet: Int, label: Str) -> Reply {
+// `file` stands for the drawing's contents. Without it, each revision has a file of its own.
+pub fn Member.register(self, sheet: Int, label: Str, file: Str? = none) -> Reply {
   location = "vault/{@person.client.name}/{sheet}-{label}.pdf"
   body = json.object()
     .put("label", label)
     .put("file_location", location)
-    .put("file_sha256", codec.hex(sha256.sha256(location)))
+    .put("file_sha256", codec.hex(sha256.sha256(file else location)))
   @post("/sheets/{sheet}/revisions", body.finish())
 }
 
@@ -123,4 +124,10 @@ pub fn database_accepts(statement: Sql) -> Bool {
   }
 
   true
+}
+
+pub fn Member.can_approve_in_database(self, revision: Int) -> Bool {
+  database_accepts(
+    "insert into revision_check values ({@project}, {revision}, 'approved', '', {@id()})"
+  )
 }
