@@ -14,11 +14,14 @@ type Who = ann | bo | cy
 type Site = bridge | tunnel
 type Sheet = plan | section
 
+// Anyone may register either of these, on either sheet. With none, the file is a new one.
+type File = f | g
+
 // Counts back from the newest revision or transmittal.
 type Age = Int where 0 <= it <= 2
 
 type Step =
-  | register(Who, Sheet)
+  | register(Who, Sheet, File?)
   | decide(Who, Age, Bool)
   | issue(Who, Age, Who)
   | acknowledge(Who, Age)
@@ -36,6 +39,7 @@ data Revision {
   sequence: Int,
   label: Text,
   author_id: Int,
+  file: File?,
   status: Text = "pending",
 }
 
@@ -63,22 +67,34 @@ fn Actor.refusal(self) -> Int {
   if @roles == (Roles {}) { 404 } else { 403 }
 }
 
-fn Project.register(edit self, by: Actor, sheet: Sheet) {
+fn Project.register(edit self, by: Actor, sheet: Sheet, file: File?) {
   label = "R{@revisions.size}"
-  reply = by.member.register(@sheet_ids[Int(sheet)], label)
+  reply = by.member.register(@sheet_ids[Int(sheet)], label, file?.name)
   expect reply.status() == if by.roles.drafter { 201 } else { by.refusal() }
   if not by.roles.drafter { return }
 
   (id, sequence) = (reply.int_at("id"), @revisions.count(other => other.sheet == sheet) + 1)
-  @revisions.push(Revision { id, sheet, sequence, label, author_id: by.member.id() })
+  @revisions.push(Revision { id, sheet, sequence, label, author_id: by.member.id(), file })
+}
+
+fn Project.is_writer(self, person: Actor, at: Int) -> Bool {
+  revision = @revisions[at]
+  id = person.member.id()
+  revision.author_id == id
+    or (revision.file is not none and @revisions[..at].any(earlier => {
+      earlier.author_id == id and earlier.sheet == revision.sheet and earlier.file == revision.file
+    }))
 }
 
 fn Project.decide(edit self, by: Actor, at: Int, approves: Bool) {
   revision = copy @revisions.get(at) else return
+  is_writer = @is_writer(by, at)
+  if is_writer { expect not by.member.can_approve_in_database(revision.id) }
+
   reply = by.member.decide(revision.id, if approves { "approved" } else { "rejected" })
   expected = if not by.roles.checker {
     by.refusal()
-  } else if by.member.id() == revision.author_id {
+  } else if is_writer {
     403
   } else if revision.status != "pending" {
     409
@@ -87,6 +103,7 @@ fn Project.decide(edit self, by: Actor, at: Int, approves: Bool) {
   }
 
   expect reply.status() == expected
+  if by.roles.checker and is_writer { expect reply.text_at("code") == "own_revision" }
   if expected != 201 { return }
 
   @revisions[at].status = if approves { "current" } else { "rejected" }
@@ -150,7 +167,7 @@ fn Project.give_roles(edit self, who: Who, roles: Roles) {
 
 fn Project.take_step(edit self, step: Step) {
   match step {
-    :register(who, sheet) => @register(@actor(who), sheet)
+    :register(who, sheet, file) => @register(@actor(who), sheet, file)
     :decide(who, age, approves) => @decide(@actor(who), @revisions.size - 1 - age, approves)
     :issue(who, age, to) => if @revisions.get(@revisions.size - 1 - age) is some(revision) {
       @issue(@actor(who), [revision], [to])
@@ -159,7 +176,7 @@ fn Project.take_step(edit self, step: Step) {
     :set_roles(who, roles) => @give_roles(who, roles)
     :leave(who) => @give_roles(who, Roles {})
     :release(sheet) => {
-      @register(@dee, sheet)
+      @register(@dee, sheet, none)
       @decide(@cho, @revisions.size - 1, true)
     }
     :issue_all(one, other) => {
@@ -275,7 +292,7 @@ fn Project.compare_inboxes(self, page_size: PageSize) {
   }
 }
 
-// ## The test
+// ## The tests
 
 // Random steps seldom get this far by themselves. It leaves Bo two packages, with different
 // revisions of one sheet, to acknowledge in either order, and the report with several lines.
@@ -328,5 +345,34 @@ test "the server agrees with a plain model" (steps: Steps, page_size: PageSize) 
       project.compare(page_size)
       project.compare_inboxes(page_size)
     }
+  })
+}
+
+type Registrations = List<(Who, Sheet, File, Bool?)> where it.size <= 10
+
+// The steps above seldom have a file come round again. Here it often does, and Cho may give each
+// revision a verdict as it arrives. Then everyone tries to check every revision.
+test "just a revision's writers are kept from checking it" (
+  registrations: Registrations,
+  approves: Bool,
+) {
+  set_time_limit(5m)
+  with_server(() => {
+    people = Who.all.map(who => add_person(who.name))
+    every_role = Roles { manager: true, drafter: true, checker: true, recipient: true }
+    var project = open_project(:bridge, people, [every_role; 3])
+    first = project.revisions.size
+    for (who, sheet, file, verdict) in registrations {
+      project.take_step(:register(who, sheet, file))
+      if verdict is some(is_approved) {
+        project.decide(project.cho, project.revisions.size - 1, is_approved)
+      }
+    }
+
+    for at in first..project.revisions.size {
+      for who in Who.all { project.decide(project.actor(who), at, approves) }
+    }
+
+    project.compare(3)
   })
 }
