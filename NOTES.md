@@ -1,16 +1,15 @@
 # Notes
 
 ## Open questions about the spec
-- **Who "wrote" a revision?** The account that registered it. The service can't tell if a drafter
-  registers a colleague's work, or if one person has two accounts. So only the administrator makes
-  accounts and gives roles. Nor does it compare files: if a colleague registers your file again,
-  with the same SHA-256, you may approve that revision. It could refuse that.
+None.
 
 ## Rules that must always hold
 1. Only a sheet's current approved revision goes out, even if an approval and a transmittal arrive
    at the same moment.
 2. Approving a revision supersedes that sheet's earlier ones, and they never become current again.
-3. Nobody checks a revision that they wrote, whatever roles they hold.
+3. Nobody checks a revision that they wrote, whatever roles they hold. Someone wrote it if they
+   registered it, or an earlier revision of the same sheet with the same SHA-256, whatever that
+   one's status. Any other checker can check it.
 4. An issued transmittal never changes, so an acknowledgment always shows the exact set that was
    accepted.
 5. Recipients see and acknowledge only their own packages, and nobody sees a project that they
@@ -24,6 +23,8 @@
 - A sheet's revisions are ordered by when they were registered, and not by their labels.
 - An approval supersedes every earlier revision of the sheet, even one that's unchecked or rejected.
   An unchecked one can then no longer be checked. A rejection supersedes nothing.
+- A writer gets `own_revision` even if the revision is already checked or superseded.
+- A check that's already recorded stands, even one that rule 3 would now refuse.
 - A revision is checked once. To overturn a verdict, register a new revision.
 - Sheets, revisions and checks can't be edited or deleted, and an account can't be renamed or deleted.
 - A transmittal that names any revision that isn't current, or anyone who isn't one of the project's

@@ -147,7 +147,7 @@ pub check Checker { pub readonly office: Office, pub readonly id: Int }
 pub Checker is verbs.Caller<Identity> {
   checks = ["checker"]
   fn admit(take by: SignedIn<Identity>, given: InProject, edit tx: Tx) -> Checker {
-    // The id that's compared with a revision's author is the one that's saved as its checker.
+    // The id that's compared with a revision's writers is the one that's saved as its checker.
     claim if succeeds { result.office.seat.me.id.to_int() == some(result.id) }
 
     seat = take_seat(by, given, edit tx)

@@ -23,8 +23,12 @@ fn check_revision(
   new: NewCheck,
 ) -> Created<Revision> {
   standing = error.found(revisions.find_standing(checker.office, edit tx, revision))
-  if rules.check_refusal(standing, checker.id) is some(refusal) { fail error_for(refusal) }
-  save_check(checker, edit tx, standing, new)
+  earlier_authors = revisions.find_earlier_authors(checker.office, edit tx, standing)
+  if rules.check_refusal(standing, earlier_authors, checker.id) is some(refusal) {
+    fail error_for(refusal)
+  }
+
+  save_check(checker, edit tx, standing, earlier_authors, new)
   Created(revisions.show_revision(checker.office, edit tx, revision))
 }
 
@@ -36,8 +40,8 @@ fn error_for(refusal: CheckRefusal) -> error.Error {
   }
 }
 
-fn save_check(checker: Checker, edit tx: Tx, revision: Standing, new: NewCheck) {
-  proved require checker.id != revision.author_id
+fn save_check(checker: Checker, edit tx: Tx, revision: Standing, earlier_authors: [Int], new: NewCheck) {
+  proved require checker.id != revision.author_id and not earlier_authors.has(checker.id)
   proved require revision.verdict is none
 
   // An approval never takes a sheet back to an earlier revision.

@@ -209,5 +209,20 @@ pub Migrations is db.Schema {
       "drop_acknowledgment_by_recipient",
       "drop index concurrently if exists acknowledgment_by_recipient",
     ).ignorable(),
+
+    // With check_is_independent, this covers all of a revision's writers. It's only about new
+    // checks, so those that were recorded before it stand.
+    db_rules.on_insert(
+      "check_is_not_by_an_earlier_author",
+      "revision_check",
+      """
+        not exists (
+          select 1 from revision checked
+          join revision earlier on earlier.project_id = checked.project_id
+            and earlier.sheet_id = checked.sheet_id and earlier.file_sha256 = checked.file_sha256
+          where checked.project_id = new.project_id and checked.id = new.revision_id
+            and earlier.sequence < checked.sequence and earlier.author_id = new.checker_id)
+        """,
+    ).ignorable(),
   ]
 }

@@ -33,11 +33,13 @@ pub proof fn one_is_current(a: Standing, b: Standing) {
 // doesn't supersede a later one.
 pub proof fn approval_takes_over(
   approved: Standing,
+  earlier_authors: [Int],
   checker_id: Int,
   approvals: [Int],
   afterward: Standing,
 ) {
-  require is_read_from(approved, approvals) and check_refusal(approved, checker_id) is none
+  require is_read_from(approved, approvals)
+  require check_refusal(approved, earlier_authors, checker_id) is none
   require is_read_from(afterward, approvals + [approved.sequence])
   claim (afterward.status() is :current) == (afterward.sequence == approved.sequence)
   claim (afterward.status() is :superseded) == (afterward.sequence < approved.sequence)
@@ -49,6 +51,8 @@ pub proof fn stays_superseded(was: Standing, approvals: [Int], now: Standing, si
   require is_read_from(was, approvals) and is_read_from(now, approvals + since)
   require now.sequence == was.sequence and was.status() is :superseded
   claim now.status() is :superseded
-  claim every checker_id: Int { check_refusal(now, checker_id) is not none }
+  claim every earlier_authors: List<Int> {
+    every checker_id: Int { check_refusal(now, earlier_authors, checker_id) is not none }
+  }
   claim not are_all_current([now.id], [now])
 }

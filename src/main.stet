@@ -26,8 +26,12 @@ claim never uses access.new_checks except [checks.save_check]
 claim never uses access.new_items except [transmittals.save_transmittal]
 
 // The facts that it's given are the ones that its own transaction has just read.
-claim before checks.save_check(_, _, revision, _) inside db.change {
+claim before checks.save_check(_, _, revision, _, _) inside db.change {
   last revisions.find_standing returned some(stored) and stored == revision
+}
+
+claim before checks.save_check(_, _, revision, earlier_authors, _) inside db.change {
+  last revisions.find_earlier_authors(_, _, revision) returned stored and stored == earlier_authors
 }
 
 claim before transmittals.save_transmittal(_, _, _, found) inside db.change {
@@ -37,6 +41,7 @@ claim before transmittals.save_transmittal(_, _, _, found) inside db.change {
 // That transaction has first taken a seat, which locks the project. So has one that adds a revision
 // or an acknowledgment, whose order matters.
 claim before revisions.find_standing(_, _, _) inside db.change { access.take_seat returned _ }
+claim before revisions.find_earlier_authors(_, _, _) inside db.change { access.take_seat returned _ }
 claim before revisions.find_standings(_, _, _) inside db.change { access.take_seat returned _ }
 claim before access.new_revisions(_) inside db.change { access.take_seat returned _ }
 claim before access.new_acknowledgments(_) inside db.change { access.take_seat returned _ }

@@ -78,6 +78,17 @@ pub fn find_standings(office: Office, edit tx: Tx, ids: [Int]) -> List<Standing>
     """)
 }
 
+// Everyone who registered an earlier revision of the same sheet with the same file, whatever became
+// of it.
+pub fn find_earlier_authors(office: Office, edit tx: Tx, revision: Standing) -> List<Int> {
+  tx.all<Int>("""
+    select distinct earlier.author_id from {access.revisions(office)} earlier
+    where earlier.sheet_id = {revision.sheet_id} and earlier.sequence < {revision.sequence}
+      and earlier.file_sha256
+        = (select file_sha256 from {access.revisions(office)} where id = {revision.id})
+    """)
+}
+
 // The last four are none until it has been checked.
 pub data Revision {
   id: Id<Revisions>,

@@ -51,11 +51,14 @@ pub fn Standing.status(self) -> Status {
 
 pub type CheckRefusal = own_revision | already_checked | superseded
 
-// A checker's other roles aren't passed in, so none of them can make an exception.
-pub fn check_refusal(revision: Standing, checker_id: Int) -> CheckRefusal? {
-  claim (result is none) == (checker_id != revision.author_id and revision.status() is :pending)
+// A revision's writers are its author and its `earlier_authors`, who registered the same file on
+// its sheet before. A checker's other roles aren't passed in, so none of them can make an exception.
+pub fn check_refusal(revision: Standing, earlier_authors: [Int], checker_id: Int) -> CheckRefusal? {
+  spec is_writer = checker_id == revision.author_id or earlier_authors.has(checker_id)
+  claim (result is none) == (not is_writer and revision.status() is :pending)
+  claim (result is some(:own_revision)) == is_writer
 
-  if checker_id == revision.author_id { return :own_revision }
+  if checker_id == revision.author_id or earlier_authors.has(checker_id) { return :own_revision }
   if revision.verdict is not none { return :already_checked }
   if revision.status() is :superseded { return :superseded }
   none

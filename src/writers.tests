@@ -1,8 +1,15 @@
 // Nobody checks a revision whose file they registered on that sheet, then or earlier.
 import keys
+import sql
+import server/db { Schema }
 import server/scenarios
+import server/test_db
 import ./access { Roles }
-import ./helpers { Member, add_member, add_project, test_keys, with_server }
+import ./database
+import ./helpers {
+  Member, Person, add_member, add_project, admin, test_keys, with_server, with_token,
+}
+import ./main
 
 with scenarios
 with Keys, keys.KeyChecks = test_keys()
@@ -104,5 +111,38 @@ test "the database refuses another program's check by an earlier writer" {
     expect not dee.can_approve_in_database(b)
     expect dee.get("/revisions/{b}").text_at("status") == "pending"
     expect fay.can_approve_in_database(b)
+  })
+}
+
+// The migrations up to check_is_not_by_an_earlier_author, and rows that could be saved until then.
+// Dee has approved Eli's B, which has the file of her own A. So does his C, which is pending.
+const old_steps = 31
+const old_rows: Sql = """
+  insert into account (name) values ('Dee'), ('Eli'), (U&'!200B' uescape '!');
+  insert into project (name) values ('Bridge');
+  insert into member select 1, id, true, true, true, true from account;
+  insert into sheet (project_id, number, title) values (1, 'S-101', 'Deck plan');
+  insert into revision
+    (project_id, sheet_id, sequence, label, description, file_location, file_sha256, author_id)
+  select 1, 1, sequence, label, '', 'deck.pdf', repeat('f', 64), author_id
+  from (values (1, 'A', 1), (2, 'B', 2), (3, 'C', 2)) old (sequence, label, author_id);
+  insert into revision_check values (1, 2, 'approved', '', 1)
+  """
+
+fn old_member(id: Int) -> Member {
+  token = admin().post("/admin/accounts/{id}/token", "").text_at("token")
+  Member { person: Person { id, client: with_token("member-{id}", token) }, project: 1 }
+}
+
+test "what was saved before the rule stands, and a pending revision comes under it" {
+  test_db.run(main.main, database.Migrations.steps[..old_steps], inserts: [old_rows], () => {
+    (dee, nameless) = (old_member(1), old_member(3))
+    b = dee.get("/revisions/2")
+    expect b.text_at("status") == "current" and b.int_at("checker_id") == dee.id()
+    expect dee.issue([2], [nameless.id()]).status() == 201
+    expect admin().get("/admin/accounts").text_at("items.2.name") == "\u{200B}"
+
+    expect is_refused_as_writer(dee, 3) and not dee.can_approve_in_database(3)
+    expect nameless.decide(3, "approved").status() == 201
   })
 }
