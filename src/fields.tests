@@ -1,7 +1,7 @@
 import json
 import keys
 import server/scenarios
-import ./helpers { add_team, admin, test_keys, with_server }
+import ./helpers { Team, add_team, admin, test_keys, with_server }
 
 with scenarios
 with Keys, keys.KeyChecks = test_keys()
@@ -25,5 +25,90 @@ test "a name that nobody can see is refused as one of spaces is" {
 
     joined = add_account("a\u{200C}b")
     expect joined.status() == 201 and joined.text_at("name") == "a\u{200C}b"
+  })
+}
+
+// ## Any text, in each field
+
+// Every field that takes text of the caller's own choosing.
+table Field     | key: Str        | must_show: Bool {
+  account_name  | "name"          | true
+  project_name  | "name"          | true
+  title         | "title"         | true
+  file_location | "file_location" | true
+  subject       | "subject"       | true
+  description   | "description"   | false
+  comment       | "comment"       | false
+  note          | "note"          | false
+}
+
+// Sends a request that's in order, unless `text` is wrong for the field. `code` is a sheet number
+// that hasn't been used.
+fn send(team: Team, code: Str, field: Field, text: Str) -> scenarios.Reply {
+  drafter = team.drafter
+  var body = json.object().put(field.key, text)
+  match field {
+    :account_name => admin().post("/admin/accounts", body.finish())
+    :project_name => admin().post("/admin/projects", body.finish())
+    :title => drafter.post("/sheets", body.put("number", code).finish())
+    :file_location | :description => {
+      if field is :description { body = body.put("file_location", "deck.pdf") }
+      body = body.put("label", "A").put("file_sha256", "f".repeat(64))
+      drafter.post("/sheets/{drafter.add_sheet(code).int_at("id")}/revisions", body.finish())
+    }
+    :comment => {
+      revision = drafter.register(drafter.add_sheet(code).int_at("id"), "A").int_at("id")
+      team.checker.post("/revisions/{revision}/check", body.put("verdict", "approved").finish())
+    }
+    :subject | :note => {
+      if field is :note { body = body.put("subject", "Deck") }
+      revision = team.release(drafter.add_sheet(code).int_at("id"), "A")
+      body = body.put("revision_ids", [revision]).put("recipient_ids", [team.rae.id()])
+      drafter.post("/transmittals", body.finish())
+    }
+  }
+}
+
+// Unicode's white space, and then the five that have no width.
+const blanks: Str = "\t\n\u{B}\u{C}\r \u{85}\u{A0}\u{1680}\u{2000}\u{2001}\u{2002}\u{2003}\u{2004}\u{2005}\u{2006}\u{2007}\u{2008}\u{2009}\u{200A}\u{2028}\u{2029}\u{202F}\u{205F}\u{3000}\u{200B}\u{200C}\u{200D}\u{2060}\u{FEFF}"
+
+fn expect_right_answers(team: Team, case: Int, text: Str) {
+  is_blank = text.char_list().all(c => blanks.char_list().has(c))
+  for field in Field.all {
+    reply = send(team, "S-{case}-{Int(field)}", field, text)
+    if field.must_show and is_blank {
+      expect reply.status() == 400 and reply.text_at("field") == field.key
+    } else {
+      expect reply.status() == 201 and reply.text_at(field.key) == text
+    }
+  }
+}
+
+type Blank = Int where 0 <= it < 30
+type Blanks = List<Blank> where it.size <= 8
+type Storable = Char where it != '\u{0}'
+
+test "text is kept as sent, unless it has to show and is all blank" (
+  before: Blanks,
+  middle: Storable,
+  after: Blanks,
+) {
+  set_time_limit(2m)
+  with_server(() => {
+    team = add_team()
+    (start, end) = (spelled(before), spelled(after))
+    expect_right_answers(team, 0, start + end)
+    expect_right_answers(team, 1, "{start}{middle}{end}")
+  })
+}
+
+fn spelled(picks: Blanks) -> Text { picks.map(at => "{blanks.char_list()[at]}").join("") }
+
+test "each blank is refused, and the characters beside the zero-width ones aren't" {
+  with_server(() => {
+    team = add_team()
+    for case, text in ["", blanks, "\u{200E}", "\u{2061}", "\u{FEFE}", "\u{FF00}"] {
+      expect_right_answers(team, case, text)
+    }
   })
 }
