@@ -85,6 +85,8 @@ with the wrong role gets 403, and someone with none gets 404.
   A-Z, 0-9, `-`, `.` and `_`. A number is unique in its project, and a label in its sheet.
 - **Limits.** A transmittal has up to 1,000 revisions and 200 recipients. A label has up to 16
   characters, a sheet number 64, a name, title or subject 200, and other text 2,000.
+- **Text** is kept as sent. A name, title, subject or file location is refused if it has nothing but
+  white space, U+200B, U+200C, U+200D, U+2060 and U+FEFF.
 - **A list** is `{items, next?}`, with up to 200 items. Ask for more with `?after=NEXT`, and for fewer
   with `?limit=`.
 - **To retry a write safely,** send the same `Idempotency-Key` header, within a day.

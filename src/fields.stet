@@ -1,12 +1,16 @@
 // The limits on what callers send. A request that breaks one gets a 400 that names the field.
-import unicode
 import server/owned
 
 // Reads a list's `after` and `limit` from the query string.
 pub type Paging = owned.Wanted<200>
 
+// Unicode doesn't count the zero-width characters as white space.
+fn is_blank(text: Str) -> Bool {
+  text.chars.all(c => c.is_space() or c is '\u{200B}'..='\u{200D}' | '\u{2060}' | '\u{FEFF}')
+}
+
 pub type Name = Text
-  where it.char_count() <= 200 and not unicode.trim(it).is_empty(), "must be 1 to 200 characters"
+  where it.char_count() <= 200 and not is_blank(it), "must be 1 to 200 characters"
 
 // There's one way to spell a code, so "a-101" and "A-101 " can't become sheets beside "A-101".
 fn is_code(text: Str) -> Bool {
@@ -22,7 +26,7 @@ pub type Label = Text
 pub type Remark = Text where it.char_count() <= 2000, "must be at most 2000 characters"
 
 pub type FileLocation = Text
-  where it.char_count() <= 2000 and not unicode.trim(it).is_empty(), "must be 1 to 2000 characters"
+  where it.char_count() <= 2000 and not is_blank(it), "must be 1 to 2000 characters"
 
 pub type Sha256 = Text
   where it.size == 64 and it.bytes.all(c => c is '0'..='9' | 'a'..='f'), "must be 64 of 0-9 and a-f"
