@@ -10,21 +10,47 @@ fn add_account(name: Str) -> scenarios.Reply {
   admin().post("/admin/accounts", json.object().put("name", name).finish())
 }
 
+fn is_refused_for(field: Str, reply: scenarios.Reply) -> Bool {
+  reply.status() == 400 and reply.text_at("field") == field
+}
+
 test "a name that nobody can see is refused as one of spaces is" {
   with_server(() => {
     spaces = add_account("  ")
-    expect spaces.status() == 400 and spaces.text_at("field") == "name"
+    expect is_refused_for("name", spaces)
     for name in ["\u{200B}", "\u{200B} \u{FEFF}"] {
       refused = add_account(name)
       expect refused.status() == 400 and refused.body == spaces.body
     }
 
     sheet = json.object().put("number", "S-101").put("title", "\u{2060}").finish()
-    untitled = add_team().drafter.post("/sheets", sheet)
-    expect untitled.status() == 400 and untitled.text_at("field") == "title"
+    expect is_refused_for("title", add_team().drafter.post("/sheets", sheet))
 
     joined = add_account("a\u{200C}b")
     expect joined.status() == 201 and joined.text_at("name") == "a\u{200C}b"
+  })
+}
+
+test "a NUL is refused with its field's name, and nothing is saved" {
+  with_server(() => {
+    team = add_team()
+    sheet = team.drafter.add_sheet("S-101").int_at("id")
+    (a, b) = (team.release(sheet, "A"), team.drafter.register(sheet, "B").int_at("id"))
+
+    transmittal = json.object()
+      .put("subject", "Deck")
+      .put("note", "a\u{0}b")
+      .put("revision_ids", [a])
+      .put("recipient_ids", [team.rae.id()])
+    expect is_refused_for("note", team.drafter.post("/transmittals", transmittal.finish()))
+    expect team.manager.get("/transmittals").int_at("items.size") == 0
+
+    verdict = `{"verdict":"approved","comment":"a\u0000b"}`
+    expect is_refused_for("comment", team.checker.post("/revisions/{b}/check", verdict))
+    expect team.manager.get("/revisions/{b}").text_at("status") == "pending"
+
+    titled = `{"number":"S-102","title":"a\u0000b"}`
+    expect is_refused_for("title", team.drafter.post("/sheets", titled))
   })
 }
 
@@ -77,7 +103,7 @@ fn expect_right_answers(team: Team, case: Int, text: Str) {
   for field in Field.all {
     reply = send(team, "S-{case}-{Int(field)}", field, text)
     if field.must_show and is_blank {
-      expect reply.status() == 400 and reply.text_at("field") == field.key
+      expect is_refused_for(field.key, reply)
     } else {
       expect reply.status() == 201 and reply.text_at(field.key) == text
     }
