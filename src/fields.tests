@@ -102,7 +102,7 @@ fn expect_right_answers(team: Team, case: Int, text: Str) {
   is_blank = text.char_list().all(c => blanks.char_list().has(c))
   for field in Field.all {
     reply = send(team, "S-{case}-{Int(field)}", field, text)
-    if field.must_show and is_blank {
+    if text.has(0) or (field.must_show and is_blank) {
       expect is_refused_for(field.key, reply)
     } else {
       expect reply.status() == 201 and reply.text_at(field.key) == text
@@ -112,11 +112,10 @@ fn expect_right_answers(team: Team, case: Int, text: Str) {
 
 type Blank = Int where 0 <= it < 30
 type Blanks = List<Blank> where it.size <= 8
-type Storable = Char where it != '\u{0}'
 
-test "text is kept as sent, unless it has to show and is all blank" (
+test "text is kept as sent, unless it has a NUL, or has to show and is all blank" (
   before: Blanks,
-  middle: Storable,
+  middle: Char,
   after: Blanks,
 ) {
   set_time_limit(2m)
@@ -125,6 +124,8 @@ test "text is kept as sent, unless it has to show and is all blank" (
     (start, end) = (spelled(before), spelled(after))
     expect_right_answers(team, 0, start + end)
     expect_right_answers(team, 1, "{start}{middle}{end}")
+    expect_right_answers(team, 2, "{start}{middle}\u{0}{end}")
+    expect_right_answers(team, 3, "{start}\u{0}{end}")
   })
 }
 
@@ -136,5 +137,24 @@ test "each blank is refused, and the characters beside the zero-width ones aren'
     for case, text in ["", blanks, "\u{200E}", "\u{2061}", "\u{FEFE}", "\u{FF00}"] {
       expect_right_answers(team, case, text)
     }
+  })
+}
+
+test "a NUL in a code, a digest or a verdict is refused with its field's name too" {
+  with_server(() => {
+    team = add_team()
+    sheet = team.drafter.add_sheet("S-101").int_at("id")
+    expect is_refused_for("number", team.drafter.add_sheet("S\u{0}"))
+
+    for (field, label, last_digit) in [("label", "A\u{0}", "f"), ("file_sha256", "A", "\u{0}")] {
+      body = json.object()
+        .put("label", label)
+        .put("file_location", "deck.pdf")
+        .put("file_sha256", "f".repeat(63) + last_digit)
+      expect is_refused_for(field, team.drafter.post("/sheets/{sheet}/revisions", body.finish()))
+    }
+
+    revision = team.drafter.register(sheet, "A").int_at("id")
+    expect is_refused_for("verdict", team.checker.decide(revision, "approved\u{0}"))
   })
 }
