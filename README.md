@@ -86,7 +86,8 @@ with the wrong role gets 403, and someone with none gets 404.
 - **Limits.** A transmittal has up to 1,000 revisions and 200 recipients. A label has up to 16
   characters, a sheet number 64, a name, title or subject 200, and other text 2,000.
 - **Text** is kept as sent. A name, title, subject or file location is refused if it has nothing but
-  white space, U+200B, U+200C, U+200D, U+2060 and U+FEFF.
+  white space, U+200B, U+200C, U+200D, U+2060 and U+FEFF. Any text with a NUL (U+0000) is refused.
+  Either way, the 400 names the `field`.
 - **A list** is `{items, next?}`, with up to 200 items. Ask for more with `?after=NEXT`, and for fewer
   with `?limit=`.
 - **To retry a write safely,** send the same `Idempotency-Key` header, within a day.
@@ -143,6 +144,7 @@ Locking the row in `project` won't do, since the server's lock on a project is a
   many there are, and timing isn't compared.
 - *Rule 7.* Each write, held up in its body, in the queue or as it saves, while its caller loses
   their token or their roles. A transmittal that races the removal of its recipient.
+- That each field of free text keeps what it's sent, or refuses blank text or a NUL by name.
 - The whole report, each status and each inbox, against a plain model with two projects, changing
   roles and small pages.
 - Approvals that race transmittals: in simulation, on two real copies of the server, and against a

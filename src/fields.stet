@@ -4,12 +4,15 @@ import server/owned
 // Reads a list's `after` and `limit` from the query string.
 pub type Paging = owned.Wanted<200>
 
+// Postgres can't store a NUL, and its refusal names no field. So all free text starts from this.
+type FreeText = Text where not it.has(0), "can't have a NUL (U+0000)"
+
 // Unicode doesn't count the zero-width characters as white space.
 fn is_blank(text: Str) -> Bool {
   text.chars.all(c => c.is_space() or c is '\u{200B}'..='\u{200D}' | '\u{2060}' | '\u{FEFF}')
 }
 
-pub type Name = Text
+pub type Name = FreeText
   where it.char_count() <= 200 and not is_blank(it), "must be 1 to 200 characters"
 
 // There's one way to spell a code, so "a-101" and "A-101 " can't become sheets beside "A-101".
@@ -23,9 +26,9 @@ pub type SheetNumber = Text
 pub type Label = Text
   where it.size <= 16 and is_code(it), "must be 1 to 16 of A-Z, 0-9, '-', '.' and '_'"
 
-pub type Remark = Text where it.char_count() <= 2000, "must be at most 2000 characters"
+pub type Remark = FreeText where it.char_count() <= 2000, "must be at most 2000 characters"
 
-pub type FileLocation = Text
+pub type FileLocation = FreeText
   where it.char_count() <= 2000 and not is_blank(it), "must be 1 to 2000 characters"
 
 pub type Sha256 = Text

@@ -17,7 +17,7 @@ fn is_refused_for(field: Str, reply: scenarios.Reply) -> Bool {
 test "a name that nobody can see is refused as one of spaces is" {
   with_server(() => {
     spaces = add_account("  ")
-    expect is_refused_for("name", spaces)
+    expect is_refused_for("name", spaces) and spaces.contains("must be 1 to 200 characters")
     for name in ["\u{200B}", "\u{200B} \u{FEFF}"] {
       refused = add_account(name)
       expect refused.status() == 400 and refused.body == spaces.body
@@ -50,7 +50,8 @@ test "a NUL is refused with its field's name, and nothing is saved" {
     expect team.manager.get("/revisions/{b}").text_at("status") == "pending"
 
     titled = `{"number":"S-102","title":"a\u0000b"}`
-    expect is_refused_for("title", team.drafter.post("/sheets", titled))
+    refused = team.drafter.post("/sheets", titled)
+    expect is_refused_for("title", refused) and refused.contains("NUL")
   })
 }
 
