@@ -37,8 +37,8 @@ None.
 - Someone who was sent a sheet and never acknowledged any revision of it isn't in that report.
 - What a recipient "last acknowledged" goes by the time of their first acknowledgment of each
   package, even out of order. Someone who acknowledges revision B, and then an older package with
-  revision A, is reported as holding A, and as having acknowledged the replacement too. The line goes
-  once they acknowledge another package with that sheet's current revision.
+  revision A, is reported as holding A, and as having acknowledged the replacement too. The line
+  goes once they acknowledge another package with that sheet's current revision.
 - A revision's replacement is its sheet's current revision. A recipient who holds A and was sent B
   hasn't been sent the replacement once C is approved.
 - Gaps in transmittal numbers and in ids may show how many packages others were sent.

@@ -77,10 +77,10 @@ with the wrong role gets 403, and someone with none gets 404.
 
 - **Drawing files** stay in your own store. A revision has its file's location and SHA-256, in
   lower-case hex, so a recipient can tell that they have the right one. The server never fetches it.
-- **A revision's writers** can neither approve nor reject it. They're whoever registered it, which is
-  its `author_id`, and anyone who registered an earlier revision of that sheet with the same SHA-256.
-  A file that differs by one byte, or is put on another sheet, isn't recognized. Nor is one person
-  with two accounts, so only the administrator makes those.
+- **A revision's writers** can neither approve nor reject it. They're whoever registered it, which
+  is its `author_id`, and anyone who registered an earlier revision of that sheet with the same
+  SHA-256. A file that differs by one byte, or is put on another sheet, isn't recognized. Nor is one
+  person with two accounts, so only the administrator makes those.
 - **Sheet numbers and revision labels** are the drafter's, as on the title block. They're made of
   A-Z, 0-9, `-`, `.` and `_`. A number is unique in its project, and a label in its sheet.
 - **Limits.** A transmittal has up to 1,000 revisions and 200 recipients. A label has up to 16
@@ -123,8 +123,8 @@ was given. That the SQL reads and saves the right ones is only tested.
 
 **Checked by the database on every commit,** whichever program writes, unless it turns triggers off:
 - What goes out is its sheet's current revision, and no new check is by one of the revision's
-  writers. If a program that skips the project's lock approves a revision while the server is issuing
-  the last one, the drafter may get a 500 and not a 409. Nothing goes out.
+  writers. If a program that skips the project's lock approves a revision while the server is
+  issuing the last one, the drafter may get a 500 and not a 409. Nothing goes out.
 - *Rule 4.* Sheets, revisions, checks, transmittals and acknowledgments are never changed or deleted,
   and nothing is added to an issued transmittal. An account keeps its id and its name, and is never
   deleted.
@@ -137,7 +137,8 @@ Locking the row in `project` won't do, since the server's lock on a project is a
 **Only tested:**
 - Sign-in, and each mix of roles on each of a project's routes.
 - *Rule 3.* That a revision's writers are all found, and nobody else is refused as one, against a
-  plain model in which files come round again. That a database with an older check by a writer opens.
+  plain model in which files come round again. That a database with an older check by a writer
+  opens.
 - *Rule 5.* A recipient's replies are the same, byte for byte, whatever is in other people's
   packages, whoever else was sent theirs or has acknowledged it, and whether or not it's superseded.
   Another project's replies don't depend on this one's packages. Gaps in ids and numbers do show how

@@ -40,7 +40,13 @@ fn error_for(refusal: CheckRefusal) -> error.Error {
   }
 }
 
-fn save_check(checker: Checker, edit tx: Tx, revision: Standing, earlier_authors: [Int], new: NewCheck) {
+fn save_check(
+  checker: Checker,
+  edit tx: Tx,
+  revision: Standing,
+  earlier_authors: [Int],
+  new: NewCheck,
+) {
   proved require checker.id != revision.author_id and not earlier_authors.has(checker.id)
   proved require revision.verdict is none
 

@@ -54,5 +54,6 @@ pub proof fn stays_superseded(was: Standing, approvals: [Int], now: Standing, si
   claim every earlier_authors: List<Int> {
     every checker_id: Int { check_refusal(now, earlier_authors, checker_id) is not none }
   }
+
   claim not are_all_current([now.id], [now])
 }

@@ -41,7 +41,11 @@ claim before transmittals.save_transmittal(_, _, _, found) inside db.change {
 // That transaction has first taken a seat, which locks the project. So has one that adds a revision
 // or an acknowledgment, whose order matters.
 claim before revisions.find_standing(_, _, _) inside db.change { access.take_seat returned _ }
-claim before revisions.find_earlier_authors(_, _, _) inside db.change { access.take_seat returned _ }
+
+claim before revisions.find_earlier_authors(_, _, _) inside db.change {
+  access.take_seat returned _
+}
+
 claim before revisions.find_standings(_, _, _) inside db.change { access.take_seat returned _ }
 claim before access.new_revisions(_) inside db.change { access.take_seat returned _ }
 claim before access.new_acknowledgments(_) inside db.change { access.take_seat returned _ }

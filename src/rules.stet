@@ -52,7 +52,7 @@ pub fn Standing.status(self) -> Status {
 pub type CheckRefusal = own_revision | already_checked | superseded
 
 // A revision's writers are its author and its `earlier_authors`, who registered the same file on
-// its sheet before. A checker's other roles aren't passed in, so none of them can make an exception.
+// its sheet before. A checker's other roles aren't passed in, so none can make an exception.
 pub fn check_refusal(revision: Standing, earlier_authors: [Int], checker_id: Int) -> CheckRefusal? {
   spec is_writer = checker_id == revision.author_id or earlier_authors.has(checker_id)
   claim (result is none) == (not is_writer and revision.status() is :pending)
