@@ -18,6 +18,11 @@ None.
    nobody else, and says truly whether they were sent its replacement.
 7. Once the administrator has been told that a token or a role has ended, nothing more is saved on
    the strength of it, even by a request that was already under way.
+8. A catch-up sends exactly the chosen lines that are `unsent` as it's issued, even if an approval,
+   a stop, a transmittal or another catch-up arrives at the same moment.
+9. All of a catch-up's transmittals are issued, or none. Each is an ordinary one, under rules 1 and 4.
+10. A stop changes no transmittal, acknowledgment, inbox or line of the manager's report. It ends
+    when that person is sent that sheet by hand, and in no other way.
 
 ## Other rules
 - A sheet's revisions are ordered by when they were registered, and not by their labels.
@@ -41,6 +46,13 @@ None.
   goes once they acknowledge another package with that sheet's current revision.
 - A revision's replacement is its sheet's current revision. A recipient who holds A and was sent B
   hasn't been sent the replacement once C is approved.
+- The distribution goes by whether any package with the current revision was acknowledged, and the
+  report by the last acknowledgment. So a line can be `acknowledged` while the report has it behind.
+- A line in any state can be stopped. Sending the sheet by hand ends the stop even if they already
+  had that revision.
+- A catch-up's or a stop's list that's `null` gets 400, as a null note does. Only leaving it out
+  means everyone, or every sheet.
+- A filter with no value, such as `?state=`, filters nothing.
 - Gaps in transmittal numbers and in ids may show how many packages others were sent.
 - Members are trusted not to flood the service, so nothing limits what they store or how fast they
   ask.
