@@ -44,6 +44,7 @@ test "every mix of roles reaches just the routes that README.md gives it" {
       "/transmittals",
       "/transmittals/{package}",
       "/transmittals/{package}/acknowledgments",
+      "/distribution",
     ]
     for path in office_paths {
       expect ann.get(path).status() == if is_in_office { 200 } else { refusal }

@@ -52,6 +52,12 @@ pub fn add_member(project: Int, name: Str, roles: Roles) -> Member {
   Member { person, project }
 }
 
+// Signs in a member of project 1 whom the database started with.
+pub fn old_member(id: Int) -> Member {
+  token = admin().post("/admin/accounts/{id}/token", "").text_at("token")
+  Member { person: Person { id, client: with_token("member-{id}", token) }, project: 1 }
+}
+
 pub fn Member.id(self) -> Int { @person.id }
 pub fn Member.get(self, path: Str) -> Reply { @person.client.get("/projects/{@project}{path}") }
 

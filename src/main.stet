@@ -14,6 +14,7 @@ import ./accounts
 import ./acknowledgments
 import ./checks
 import ./database
+import ./distribution
 import ./projects
 import ./report
 import ./revisions
@@ -65,6 +66,7 @@ fn add_routes(edit router: http.Router<Identity>) {
   transmittals.add_routes(edit router)
   acknowledgments.add_routes(edit router)
   report.add_routes(edit router)
+  distribution.add_routes(edit router)
   router.health("/healthz", () => true)
 }
 

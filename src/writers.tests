@@ -7,7 +7,7 @@ import server/test_db
 import ./access { Roles }
 import ./database
 import ./helpers {
-  Member, Person, add_member, add_project, admin, test_keys, with_server, with_token,
+  Member, Person, add_member, add_project, admin, old_member, test_keys, with_server, with_token,
 }
 import ./main
 
@@ -128,11 +128,6 @@ const old_rows: Sql = """
   from (values (1, 'A', 1), (2, 'B', 2), (3, 'C', 2)) old (sequence, label, author_id);
   insert into revision_check values (1, 2, 'approved', '', 1)
   """
-
-fn old_member(id: Int) -> Member {
-  token = admin().post("/admin/accounts/{id}/token", "").text_at("token")
-  Member { person: Person { id, client: with_token("member-{id}", token) }, project: 1 }
-}
 
 test "what was saved before the rule stands, and a pending revision comes under it" {
   test_db.run(main.main, database.Migrations.steps[..old_steps], inserts: [old_rows], () => {

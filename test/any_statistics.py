@@ -66,7 +66,17 @@ def add_tiny_projects(count):
         select project_id, id, 2 from covers""")
 
 
-def call_every_route(server, project, current):
+def call_distribution_routes(server, project, _current):
+    def call(method, path, body=None):
+        drafter = project.tokens[project.drafter]
+        return server.call(drafter, method, f"{project.path}/distribution{path}", body)
+
+    sheet = call("GET", "")["items"][0]["sheet_id"]
+    for query in ["state=stopped", f"sheet_id={sheet}", f"recipient_id={project.people[-1]}"]:
+        call("GET", f"?{query}")
+
+
+def call_other_routes(server, project, current):
     def call(token, method, path, body=None):
         return server.call(token, method, project.path + path, body)
 
@@ -105,14 +115,16 @@ def check(projects, statistics):
         size = int(database.run(f"""
             select (select count(*) from revision where project_id = {project.id})
               + (select count(*) from item where project_id = {project.id})"""))
-        before = rows_read(database)
-        with serve(PORT) as server:
-            call_every_route(server, project, [int(each) for each in current.split()])
-        rows = rows_read(database) - before
-        line = f"{rows:11,} rows for {size:5,} revisions and items  {project.name}, {statistics}"
-        print(line)
-        if not 0 < rows <= 100 * size:
-            too_many.append(line)
+        for call_routes in [call_distribution_routes, call_other_routes]:
+            before = rows_read(database)
+            with serve(PORT) as server:
+                call_routes(server, project, [int(each) for each in current.split()])
+            rows = rows_read(database) - before
+            title = f"{call_routes.__name__}, {project.name}, {statistics}"
+            line = f"{rows:11,} rows for {size:5,} revisions and items  {title}"
+            print(line)
+            if not 0 < rows <= 100 * size:
+                too_many.append(line)
 
 
 with connect() as database:

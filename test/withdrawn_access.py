@@ -134,7 +134,7 @@ with connect() as database, serve(int(os.environ["PORT"])) as server, ThreadPool
 
     # Even a GET may have a body, which the server waits for.
     for path, withdraw in itertools.product(
-        ["/projects", "{}/sheets", "{}/inbox", "{}/superseded-acknowledgments"],
+        ["/projects", "{}/sheets", "{}/inbox", "{}/superseded-acknowledgments", "{}/distribution"],
         [revoke_token, replace_token],
     ):
         scene = Scene()
