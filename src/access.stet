@@ -415,6 +415,23 @@ pub fn acknowledgments(office: Office) -> sql.Rows<Acknowledgments> {
   Acknowledgments.readable(office.seat.project)
 }
 
+// ## Stops
+
+pub type Stops {}
+
+Stops is tables.OfAuthor {
+  Tenant = Projects
+  name = "stop"
+  tenant_column = "project_id"
+  author_column = "stopped_by"
+}
+
+pub fn stops(office: Office) -> sql.Rows<Stops> { Stops.readable(office.seat.project) }
+
+pub fn new_stops(drafter: Drafter) -> sql.Writable<Stops> {
+  Stops.mine(drafter.office.seat.project, drafter.office.seat.me)
+}
+
 // ## A recipient's own packages
 
 fn own_deliveries(recipient: Recipient) -> sql.Rows<Deliveries> {

@@ -10,7 +10,7 @@ with Keys, keys.KeyChecks = test_keys()
 const count_rows: Sql = """
   select (select count(*) from sheet) + (select count(*) from revision)
     + (select count(*) from revision_check) + (select count(*) from transmittal)
-    + (select count(*) from acknowledgment)
+    + (select count(*) from acknowledgment) + (select count(*) from stop)
   """
 
 // Each request is a valid one, so only the caller's roles decide.
@@ -61,6 +61,7 @@ test "every mix of roles reaches just the routes that README.md gives it" {
     expect_write(if drafter { 201 } else { refusal }, () => ann.issue([current], [team.rae.id()]))
     expect_write(if checker { 201 } else { refusal }, () => ann.decide(pending, "approved"))
     expect_write(if recipient { 200 } else { refusal }, () => ann.acknowledge(package))
+    expect_write(if drafter { 200 } else { refusal }, () => ann.stop(ann.id()))
   })
 }
 

@@ -224,5 +224,24 @@ pub Migrations is db.Schema {
             and earlier.sequence < checked.sequence and earlier.author_id = new.checker_id)
         """,
     ).ignorable(),
+
+    // A stop names the latest transmittal that had sent that person the sheet, and holds while
+    // that's still the latest. So the next one ends it, even if an older build issues that.
+    db.step(
+      "create_stop",
+      """
+        create table stop (
+          project_id bigint not null,
+          recipient_id bigint not null,
+          sheet_id bigint not null,
+          transmittal_id bigint not null,
+          stopped_by bigint not null,
+          stopped_at timestamptz not null default clock_timestamp(),
+          primary key (project_id, recipient_id, sheet_id, transmittal_id),
+          foreign key (project_id, transmittal_id, recipient_id) references delivery,
+          foreign key (project_id, transmittal_id, sheet_id) references item,
+          foreign key (project_id, stopped_by) references member)
+        """,
+    ).ignorable(),
   ]
 }

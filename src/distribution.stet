@@ -1,5 +1,5 @@
-// Shows the office who lacks which sheet. A line is never stored, but worked out from what was sent
-// and acknowledged, so no other write has one to update.
+// Shows the office who lacks which sheet. A line is never stored, but worked out from what was
+// sent, acknowledged and stopped, so no other write has one to update.
 import json { Json }
 import sql { Row }
 import server/db { Page, Tx }
@@ -15,12 +15,12 @@ pub fn add_routes(edit router: http.Router<Identity>) {
 
 // ## A line's state
 
-type State = stopped | unsent | acknowledged | unacknowledged
+pub type State = stopped | unsent | acknowledged | unacknowledged
 State is Json
-State is Row
+pub State is Row
 
 // The latest transmittal that sent someone a sheet.
-data LastSent is Row {
+pub data LastSent is Row {
   recipient_id: Int,
   sheet_id: Int,
   revision_id: Int,
@@ -35,10 +35,11 @@ data LastSent is Row {
 // The lateral joins work out one person at a time, in order, so that a page can stop once it's
 // full. They're given as a list, since Postgres sorts everyone's lines if it expects only one
 // member.
-fn last_sent(office: Office, people: [Int]) -> sql.Rows<LastSent> {
+pub fn last_sent(office: Office, people: [Int]) -> sql.Rows<LastSent> {
   """
     select person.id as recipient_id, sent.sheet_id, sent.revision_id, sent.transmittal_id,
       case
+        when sent.is_stopped then 'stopped'
         when sent.revision_id not in (
           select current_revision_id from {sheets.with_current(office)} sheet
           where current_revision_id is not null) then 'unsent'
@@ -49,7 +50,10 @@ fn last_sent(office: Office, people: [Int]) -> sql.Rows<LastSent> {
     join lateral (
       select distinct on (item.sheet_id) item.sheet_id, item.revision_id,
         max(delivery.transmittal_id) as transmittal_id,
-        count(acknowledgment.id) > 0 as is_acknowledged
+        count(acknowledgment.id) > 0 as is_acknowledged,
+        (item.sheet_id, max(delivery.transmittal_id)) in (
+          select stop.sheet_id, stop.transmittal_id from {access.stops(office)}
+          where stop.recipient_id = person.id) as is_stopped
       from {access.deliveries(office)}
       left join lateral (
         select id from {access.acknowledgments(office)}

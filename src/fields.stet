@@ -39,5 +39,8 @@ fn has_no_repeats(ids: [Int]) -> Bool { Set.of(ids).size == ids.size }
 pub type RevisionIds = List<Int>
   where 1 <= it.size <= 1000 and has_no_repeats(it), "must be 1 to 1000 different ids"
 
+pub type SheetIds = List<Int>
+  where 1 <= it.size <= 1000 and has_no_repeats(it), "must be 1 to 1000 different ids"
+
 pub type RecipientIds = List<Int>
   where 1 <= it.size <= 200 and has_no_repeats(it), "must be 1 to 200 different ids"

@@ -98,6 +98,17 @@ pub fn Member.acknowledge(self, transmittal: Int) -> Reply {
   @post("/inbox/{transmittal}/acknowledgment", "")
 }
 
+pub fn Member.stop(self, recipient: Int, sheets: [Int]? = none) -> Reply {
+  var body = json.object().put("recipient_id", recipient)
+  if sheets is some(ids) { body = body.put("sheet_ids", ids) }
+  @post("/distribution/stops", body.finish())
+}
+
+pub fn Member.with_key(self, key: Str) -> Member {
+  client = @person.client.with_header("idempotency-key", key)
+  Member { person: Person { id: @id(), client }, project: @project }
+}
+
 // A project with one person in each role, and a second recipient.
 pub data Team { manager: Member, drafter: Member, checker: Member, rae: Member, sam: Member }
 

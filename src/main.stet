@@ -19,6 +19,7 @@ import ./projects
 import ./report
 import ./revisions
 import ./sheets
+import ./stops
 import ./transmittals
 
 // These rules cover every route, including any that's added later. A check or a transmittal is only
@@ -67,6 +68,7 @@ fn add_routes(edit router: http.Router<Identity>) {
   acknowledgments.add_routes(edit router)
   report.add_routes(edit router)
   distribution.add_routes(edit router)
+  stops.add_routes(edit router)
   router.health("/healthz", () => true)
 }
 

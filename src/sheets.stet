@@ -61,3 +61,10 @@ fn list_sheets(office: Office, edit tx: Tx, paging: Paging) -> Page<Sheet> {
 pub fn show_sheet(office: Office, edit tx: Tx, sheet: Id<Sheets>) -> Sheet {
   error.found(tx.find<Sheet>(with_current(office), sheet))
 }
+
+pub fn check_sheets(office: Office, edit tx: Tx, ids: [Int]) {
+  known = tx.all<Int>("select id from {access.sheets(office)} where id = any({ids})")
+  if ids.first_where(id => not known.has(id)) is some(id) {
+    fail error.new(422, "This project has no sheet {id}.", code: "unknown_sheet")
+  }
+}

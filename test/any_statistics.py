@@ -74,6 +74,8 @@ def call_distribution_routes(server, project, _current):
     sheet = call("GET", "")["items"][0]["sheet_id"]
     for query in ["state=stopped", f"sheet_id={sheet}", f"recipient_id={project.people[-1]}"]:
         call("GET", f"?{query}")
+    call("POST", "/stops", {"recipient_id": project.people[0], "sheet_ids": [sheet]})
+    call("POST", "/stops", {"recipient_id": project.people[1]})
 
 
 def call_other_routes(server, project, current):

@@ -46,6 +46,7 @@ class Scene:
             "revision_check": (f"/revisions/{b}/check", {"verdict": "approved"}),
             "transmittal": ("/transmittals", cover),
             "acknowledgment": (f"/inbox/{package}/acknowledgment", {}),
+            "stop": ("/distribution/stops", {"recipient_id": self.rae}),
         }
 
     def add(self, path, body):
@@ -128,7 +129,7 @@ with connect() as database, serve(int(os.environ["PORT"])) as server, ThreadPool
         before = int(database.run(count))
         status, refusal = hold(scene, table, withdraw)
         saved = int(database.run(count)) - before
-        accepted = 200 if table == "acknowledgment" else 201
+        accepted = 200 if table in ["acknowledgment", "stop"] else 201
         if (status, saved) != ((refusal, 0) if refusal else (accepted, 1)):
             wrong.append(f"{table}, {withdraw.__name__}, {hold.__name__}: {status}, saved {saved}")
 

@@ -1,7 +1,8 @@
 """Builds large projects, and counts the rows that Postgres reads."""
 import time
 
-TABLES = "account member sheet revision revision_check transmittal item delivery acknowledgment"
+TABLES = """
+    account member sheet revision revision_check transmittal item delivery acknowledgment stop"""
 
 
 class Project:
