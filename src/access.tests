@@ -62,6 +62,10 @@ test "every mix of roles reaches just the routes that README.md gives it" {
     expect_write(if checker { 201 } else { refusal }, () => ann.decide(pending, "approved"))
     expect_write(if recipient { 200 } else { refusal }, () => ann.acknowledge(package))
     expect_write(if drafter { 200 } else { refusal }, () => ann.stop(ann.id()))
+
+    expect team.drafter.issue([team.release(sheet, "D")], [team.sam.id()]).status() == 201
+    _ = team.release(sheet, "E")
+    expect_write(if drafter { 200 } else { refusal }, () => ann.catch_up())
   })
 }
 

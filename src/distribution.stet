@@ -100,7 +100,7 @@ fn list_lines(office: Office, edit tx: Tx, filter: Filter, paging: Paging) -> Pa
   Page { items: describe(office, edit tx, page.items), next: page.next }
 }
 
-fn find_recipients(office: Office, edit tx: Tx) -> List<Int> {
+pub fn find_recipients(office: Office, edit tx: Tx) -> List<Int> {
   tx.all<Int>("select account_id from {access.members(office)} where recipient")
 }
 
@@ -117,10 +117,10 @@ fn first_person(office: Office, edit tx: Tx, paging: Paging) -> Int? {
 }
 
 data Named is Row { id: Int, name: Text }
-data Current is Row { id: Int, number: Text, current_revision_id: Int, current_label: Text }
+pub data Current is Row { id: Int, number: Text, current_revision_id: Int, current_label: Text }
 
 // Leaves out a sheet with no approved revision, which can't have been sent.
-fn find_current(office: Office, edit tx: Tx, sheet_ids: [Int]) -> Map<Int, Current> {
+pub fn find_current(office: Office, edit tx: Tx, sheet_ids: [Int]) -> Map<Int, Current> {
   found = tx.all<Current>("""
     select id, number, current_revision_id, current_label from {sheets.with_current(office)} sheet
     where id = any({sheet_ids}) and current_revision_id is not null and current_label is not null

@@ -34,13 +34,17 @@ pub type FileLocation = FreeText
 pub type Sha256 = Text
   where it.size == 64 and it.bytes.all(c => c is '0'..='9' | 'a'..='f'), "must be 64 of 0-9 and a-f"
 
+// The most that one transmittal can have.
+pub const max_sheets = 1000
+pub const max_recipients = 200
+
 fn has_no_repeats(ids: [Int]) -> Bool { Set.of(ids).size == ids.size }
 
 pub type RevisionIds = List<Int>
-  where 1 <= it.size <= 1000 and has_no_repeats(it), "must be 1 to 1000 different ids"
+  where 1 <= it.size <= max_sheets and has_no_repeats(it), "must be 1 to 1000 different ids"
 
 pub type SheetIds = List<Int>
-  where 1 <= it.size <= 1000 and has_no_repeats(it), "must be 1 to 1000 different ids"
+  where 1 <= it.size <= max_sheets and has_no_repeats(it), "must be 1 to 1000 different ids"
 
 pub type RecipientIds = List<Int>
-  where 1 <= it.size <= 200 and has_no_repeats(it), "must be 1 to 200 different ids"
+  where 1 <= it.size <= max_recipients and has_no_repeats(it), "must be 1 to 200 different ids"

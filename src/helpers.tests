@@ -98,6 +98,13 @@ pub fn Member.acknowledge(self, transmittal: Int) -> Reply {
   @post("/inbox/{transmittal}/acknowledgment", "")
 }
 
+pub fn Member.catch_up(self, recipients: [Int]? = none, sheets: [Int]? = none) -> Reply {
+  var body = json.object().put("subject", "From {@person.client.name}")
+  if recipients is some(ids) { body = body.put("recipient_ids", ids) }
+  if sheets is some(ids) { body = body.put("sheet_ids", ids) }
+  @post("/distribution/catch-ups", body.finish())
+}
+
 pub fn Member.stop(self, recipient: Int, sheets: [Int]? = none) -> Reply {
   var body = json.object().put("recipient_id", recipient)
   if sheets is some(ids) { body = body.put("sheet_ids", ids) }

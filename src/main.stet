@@ -12,6 +12,7 @@ import server/tables
 import ./access { Identity }
 import ./accounts
 import ./acknowledgments
+import ./catch_ups
 import ./checks
 import ./database
 import ./distribution
@@ -69,6 +70,7 @@ fn add_routes(edit router: http.Router<Identity>) {
   report.add_routes(edit router)
   distribution.add_routes(edit router)
   stops.add_routes(edit router)
+  catch_ups.add_routes(edit router)
   router.health("/healthz", () => true)
 }
 

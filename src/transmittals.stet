@@ -19,7 +19,7 @@ pub fn add_routes(edit router: http.Router<Identity>) {
   router.query("GET /projects/:project/transmittals/:transmittal", show_transmittal)
 }
 
-data NewTransmittal is Json {
+pub data NewTransmittal is Json {
   subject: Name,
   note: Remark = "",
   revision_ids: RevisionIds,
@@ -37,14 +37,14 @@ pub data Cover is Json, Row {
 }
 
 // The drafter holds the project's lock, so no approval can come between this check and the commit.
-fn issue(drafter: Drafter, edit tx: Tx, new: NewTransmittal) -> Created<Cover> {
+pub fn issue(drafter: Drafter, edit tx: Tx, new: NewTransmittal) -> Created<Cover> {
   check_recipients(drafter.office, edit tx, new.recipient_ids)
   found = revisions.find_standings(drafter.office, edit tx, new.revision_ids)
   if rules.issue_refusal(new.revision_ids, found) is some(refusal) { fail error_for(refusal) }
   Created(save_transmittal(drafter, edit tx, new, found))
 }
 
-fn check_recipients(office: Office, edit tx: Tx, ids: [Int]) {
+pub fn check_recipients(office: Office, edit tx: Tx, ids: [Int]) {
   known = tx.all<Int>(
     "select account_id from {access.members(office)} where recipient and account_id = any({ids})"
   )

@@ -1,5 +1,6 @@
 // The job that the tests of the distribution, catch-ups and stops start from.
 import json { Json }
+import server/scenarios { Reply }
 import ./access { Roles }
 import ./helpers { Member, Team, add_member, add_project, with_server }
 
@@ -46,3 +47,19 @@ pub const opening_lines: List<Text> = [
   "Tom S-1 unsent",
   "Tom S-2 unacknowledged",
 ]
+
+data Item is Json { sheet_number: Text, label: Text }
+data Addressee is Json { name: Text }
+data Transmittal is Json { number: Int, items: List<Item>, recipients: List<Addressee> }
+
+// What a catch-up issued, with each transmittal as in "3: S-1 B to Rae, Tom".
+pub fn Trial.issued(self, reply: Reply) -> List<Text> {
+  expect reply.status() == 200
+  List.filled_by(reply.int_at("transmittals.size"), i => {
+    id = reply.int_at("transmittals.{i}.id")
+    shown = json.decode<Transmittal>(@team.drafter.get("/transmittals/{id}").body)
+    items = shown.items.map(item => "{item.sheet_number} {item.label}").join(", ")
+    names = shown.recipients.map(person => copy person.name).join(", ")
+    "{shown.number}: {items} to {names}"
+  })
+}

@@ -1,0 +1,132 @@
+import keys
+import server/scenarios
+import ./access { Roles }
+import ./helpers { add_team, set_roles, test_keys }
+import ./trial { Trial, lines, opening_lines, with_trial }
+
+with scenarios
+with Keys, keys.KeyChecks = test_keys()
+
+test "a catch-up sends every unsent line, and people with the same needs share a transmittal" {
+  with_trial(job => {
+    dee = job.team.drafter
+    reply = dee.with_key("k").catch_up()
+    expect job.issued(reply) == ["3: S-1 B to Rae, Tom", "4: S-1 B, S-3 B to Sam"]
+    expect lines(dee) == opening_lines.map(line => line.replace("unsent", "unacknowledged"))
+    report = job.team.manager.get("/superseded-acknowledgments")
+    expect report.int_at("items.size") == 1 and report.json_at("items.0.replacement_sent") == "true"
+
+    retry = dee.with_key("k").catch_up()
+    expect retry.status() == 200 and retry.body == reply.body
+    expect dee.with_key("k").catch_up(sheets: job.sheets).text_at("code") == "key_reused"
+    expect job.issued(dee.catch_up()).is_empty()
+    expect dee.issue([job.s1_b], [job.uma.id()]).int_at("number") == 5
+  })
+}
+
+test "a retry of a catch-up that had nothing to send still sends nothing" {
+  with_trial(job => {
+    (dee, s2) = (job.team.drafter.with_key("k"), job.sheets[1])
+    expect job.issued(dee.catch_up(sheets: [s2])).is_empty()
+    _ = job.team.release(s2, "B")
+    expect job.issued(dee.catch_up(sheets: [s2])).is_empty()
+  })
+}
+
+test "each of a catch-up's transmittals has its drafter, subject and note" {
+  with_trial(job => {
+    dee = job.team.drafter
+    reply = dee.post("/distribution/catch-ups", `{"subject":"Revised","note":"See clouds"}`)
+    for i in 0..2 {
+      cover = "transmittals.{i}"
+      expect reply.json_at(cover) == dee.get("/transmittals").json_at("items.{1 - i}")
+      expect reply.text_at("{cover}.subject") == "Revised"
+      expect reply.text_at("{cover}.note") == "See clouds"
+      expect reply.int_at("{cover}.issued_by") == dee.id()
+    }
+  })
+}
+
+test "a catch-up keeps within its lists, and sends nothing that's pending or rejected" {
+  with_trial(job => {
+    Trial { team, tom, uma, .. } = job
+    dee = team.drafter
+    expect dee.register(job.sheets[0], "C").status() == 201
+    rejected = dee.register(job.sheets[2], "C").int_at("id")
+    expect team.checker.decide(rejected, "rejected").status() == 201
+
+    chosen = dee.catch_up([tom.id(), team.sam.id(), uma.id()], [job.sheets[0]])
+    expect job.issued(chosen) == ["3: S-1 B to Sam, Tom"]
+    expect job.issued(dee.catch_up()) == ["4: S-1 B to Rae", "5: S-3 B to Sam"]
+  })
+}
+
+test "a catch-up passes over a stopped line, until the sheet is sent by hand" {
+  with_trial(job => {
+    (team, dee, rae) = (job.team, job.team.drafter, job.team.rae)
+    for stopped in [1, 0] {
+      expect dee.stop(rae.id(), [job.sheets[0], job.sheets[2]]).int_at("stopped") == stopped
+    }
+
+    report = team.manager.get("/superseded-acknowledgments")
+    expect report.text_at("items.0.recipient_name") == "Rae"
+    expect report.text_at("items.0.sheet_number") == "S-1"
+    expect job.issued(dee.catch_up([rae.id()], job.sheets)).is_empty()
+    expect job.issued(dee.catch_up()) == ["3: S-1 B, S-3 B to Sam", "4: S-1 B to Tom"]
+
+    by_hand = dee.issue([job.s1_b], [rae.id()]).int_at("id")
+    expect lines(dee)[0] == "Rae S-1 unacknowledged"
+    _ = team.release(job.sheets[0], "C")
+    expect lines(dee)[0] == "Rae S-1 unsent"
+    expect dee.stop(rae.id()).int_at("stopped") == 2
+    expect rae.acknowledge(by_hand).status() == 200
+    expect lines(dee)[..2] == ["Rae S-1 stopped", "Rae S-2 stopped"]
+  })
+}
+
+test "a catch-up that's refused saves nothing, and a plain one leaves out someone who has left" {
+  with_trial(job => {
+    Trial { team, tom, .. } = job
+    (dee, rae) = (team.drafter, team.rae.id())
+    set_roles(tom.project, tom.person, Roles {})
+    mixed = [job.sheets[0], add_team("tunnel").drafter.add_sheet("S-1").int_at("id")]
+
+    for (reply, code) in [
+      (dee.catch_up([rae, tom.id()]), "not_a_recipient"),
+      (dee.catch_up([rae, tom.id()], mixed), "not_a_recipient"),
+      (dee.catch_up(sheets: mixed), "unknown_sheet"),
+    ] {
+      expect reply.status() == 422 and reply.text_at("code") == code
+    }
+
+    for (field, most) in [("recipient_ids", 200), ("sheet_ids", 1000)] {
+      for ids in ["[]", "[3,3]", "null", json.encode(List.filled_by(most + 1, i => i))] {
+        bad = dee.post("/distribution/catch-ups", "\{\"subject\":\"Plans\",\"{field}\":{ids}}")
+        expect bad.status() == 400 and bad.text_at("field") == field
+      }
+    }
+
+    expect team.checker.catch_up().status() == 403
+    expect job.issued(dee.catch_up()) == ["3: S-1 B to Rae", "4: S-1 B, S-3 B to Sam"]
+    expect dee.stop(tom.id(), [job.sheets[1]]).int_at("stopped") == 1
+    set_roles(tom.project, tom.person, Roles { recipient: true })
+    expect lines(dee)[5..] == ["Tom S-1 unsent", "Tom S-2 stopped"]
+  })
+}
+
+test "a line is acknowledged by any package with the current revision, in whatever order" {
+  with_trial(job => {
+    Trial { team, tom, .. } = job
+    dee = team.drafter
+    expect dee.catch_up().status() == 200
+    for id in [3, 1] { expect tom.acknowledge(id).status() == 200 }
+    expect lines(dee)[5..] == ["Tom S-1 acknowledged", "Tom S-2 acknowledged"]
+    report = team.manager.get("/superseded-acknowledgments")
+    expect report.int_at("items.1.recipient_id") == tom.id()
+    expect report.text_at("items.1.label") == "A"
+
+    again = dee.issue([job.s1_b], [tom.id()])
+    expect again.int_at("number") == 5 and lines(dee)[5] == "Tom S-1 acknowledged"
+    expect dee.get("/distribution").int_at("items.5.transmittal_id") == again.int_at("id")
+  })
+}
