@@ -11,10 +11,13 @@ import ./packing { Need }
 import ./sheets
 import ./transmittals { Cover, NewTransmittal }
 
-// The library keeps no reply over 1 MiB for a retry, and a long note on many covers passes that. So
-// it keeps just their ids, and the covers, which never change, are read again.
 pub fn add_routes(edit router: http.Router<Identity>) {
-  router.change_then("POST /projects/:project/distribution/catch-ups", catch_up, show_issued)
+  // A catch-up of some 200,000 different items can take longer than the usual 30 seconds.
+  router.with(http.Options { time_limit: 10m }, group => {
+    // The library keeps no reply over 1 MiB for a retry, and a long note on many covers passes
+    // that. So it keeps just their ids, and the covers, which never change, are read again.
+    group.change_then("POST /projects/:project/distribution/catch-ups", catch_up, show_issued)
+  })
 }
 
 // A null list is refused, since it would otherwise choose every line.

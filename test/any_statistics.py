@@ -31,10 +31,14 @@ def add_projects():
         for _ in range(issues):
             project.revise_every_sheet()
             project.issue_every_sheet(packages, project.people[1:])
-        project.revise_every_sheet()
-        for _ in range(unchecked):
-            project.revise_every_sheet(is_approved=False)
+        supersede_every_sheet(project, unchecked)
     return projects
+
+
+def supersede_every_sheet(project, unchecked):
+    project.revise_every_sheet()
+    for _ in range(unchecked):
+        project.revise_every_sheet(is_approved=False)
 
 
 def add_tiny_projects(count):
@@ -66,7 +70,7 @@ def add_tiny_projects(count):
         select project_id, id, 2 from covers""")
 
 
-def call_distribution_routes(server, project, _current):
+def call_distribution_routes(server, project):
     def call(method, path, body=None):
         drafter = project.tokens[project.drafter]
         return server.call(drafter, method, f"{project.path}/distribution{path}", body)
@@ -76,6 +80,7 @@ def call_distribution_routes(server, project, _current):
         call("GET", f"?{query}")
     call("POST", "/stops", {"recipient_id": project.people[0], "sheet_ids": [sheet]})
     call("POST", "/stops", {"recipient_id": project.people[1]})
+    assert call("POST", "/catch-ups", {"subject": "Plans"})["transmittals"]
 
 
 def call_other_routes(server, project, current):
@@ -109,24 +114,28 @@ def call_other_routes(server, project, current):
 
 
 def check(projects, statistics):
-    for project in projects:
+    for project, (*_, unchecked) in zip(projects, SHAPES):
         current = database.run(f"""
             select max(id) from revision
-            where project_id = {project.id} and sequence <= {project.last_approved} and label <> 'A'
-            group by sheet_id""")
-        size = int(database.run(f"""
-            select (select count(*) from revision where project_id = {project.id})
-              + (select count(*) from item where project_id = {project.id})"""))
-        for call_routes in [call_distribution_routes, call_other_routes]:
-            before = rows_read(database)
-            with serve(PORT) as server:
-                call_routes(server, project, [int(each) for each in current.split()])
-            rows = rows_read(database) - before
-            title = f"{call_routes.__name__}, {project.name}, {statistics}"
-            line = f"{rows:11,} rows for {size:5,} revisions and items  {title}"
-            print(line)
-            if not 0 < rows <= 100 * size:
-                too_many.append(line)
+            where project_id = {project.id} and sequence <= {project.last_approved}
+            group by sheet_id order by sheet_id limit {project.sheets}""")
+        measure(project, statistics, call_other_routes, [int(each) for each in current.split()])
+        supersede_every_sheet(project, unchecked)
+        measure(project, f"{statistics}, distribution", call_distribution_routes)
+
+
+def measure(project, title, call_routes, *more):
+    size = int(database.run(f"""
+        select (select count(*) from revision where project_id = {project.id})
+          + (select count(*) from item where project_id = {project.id})"""))
+    before = rows_read(database)
+    with serve(PORT) as server:
+        call_routes(server, project, *more)
+    rows = rows_read(database) - before
+    line = f"{rows:11,} rows for {size:6,} revisions and items  {project.name}, {title}"
+    print(line)
+    if not 0 < rows <= 100 * size:
+        too_many.append(line)
 
 
 with connect() as database:

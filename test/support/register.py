@@ -37,10 +37,12 @@ class Server:
     def __init__(self, port):
         self.port = port
 
-    def send(self, token, method, path, body=None):
+    def send(self, token, method, path, body=None, key=None):
         headers = {"content-type": "application/json"}
         if token:
             headers["authorization"] = f"Bearer {token}"
+        if key:
+            headers["idempotency-key"] = key
         sent = None if body is None else json.dumps(body, ensure_ascii=False).encode()
         with contextlib.closing(http.client.HTTPConnection("127.0.0.1", self.port, 60)) as link:
             link.request(method, path, sent, headers)
@@ -49,8 +51,8 @@ class Server:
         is_json = "json" in reply.getheader("content-type", "")
         return reply.status, json.loads(text) if is_json else text
 
-    def call(self, token, method, path, body=None):
-        status, reply = self.send(token, method, path, body)
+    def call(self, token, method, path, body=None, key=None):
+        status, reply = self.send(token, method, path, body, key)
         assert 200 <= status < 300, (method, path, status, reply)
         return reply
 
