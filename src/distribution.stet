@@ -28,13 +28,13 @@ pub data LastSent is Row {
   state: State,
 }
 
-// Transmittals are issued under their project's lock, so the latest has the highest id. Only a
-// current revision goes out, and a superseded one is never current again. So someone has been sent
-// the current revision just if it's the last that they were sent.
+// Revisions and transmittals are added under their project's lock, so the latest has the highest
+// id. Only a current revision goes out, and a superseded one is never current again. So someone's
+// latest transmittal of a sheet has the latest revision that they were sent, and no other of theirs
+// can be current.
 //
 // The lateral joins work out one person at a time, in order, so that a page can stop once it's
-// full. They're given as a list, since Postgres sorts everyone's lines if it expects only one
-// member.
+// full. `people` is a list, since Postgres sorts everyone's lines if it expects only one member.
 pub fn last_sent(office: Office, people: [Int]) -> sql.Rows<LastSent> {
   """
     select person.id as recipient_id, sent.sheet_id, sent.revision_id, sent.transmittal_id,
@@ -43,14 +43,14 @@ pub fn last_sent(office: Office, people: [Int]) -> sql.Rows<LastSent> {
         when sent.revision_id not in (
           select current_revision_id from {sheets.with_current(office)} sheet
           where current_revision_id is not null) then 'unsent'
-        when sent.is_acknowledged then 'acknowledged'
+        when sent.acknowledged_id = sent.revision_id then 'acknowledged'
         else 'unacknowledged'
       end as state
     from (select id from unnest({people}::bigint[]) given (id) order by id) person
     join lateral (
-      select distinct on (item.sheet_id) item.sheet_id, item.revision_id,
+      select item.sheet_id, max(item.revision_id) as revision_id,
         max(delivery.transmittal_id) as transmittal_id,
-        count(acknowledgment.id) > 0 as is_acknowledged,
+        max(item.revision_id) filter (where acknowledgment.id is not null) as acknowledged_id,
         (item.sheet_id, max(delivery.transmittal_id)) in (
           select stop.sheet_id, stop.transmittal_id from {access.stops(office)}
           where stop.recipient_id = person.id) as is_stopped
@@ -65,8 +65,7 @@ pub fn last_sent(office: Office, people: [Int]) -> sql.Rows<LastSent> {
         where item.transmittal_id = delivery.transmittal_id offset 0
       ) item on true
       where delivery.recipient_id = person.id
-      group by item.sheet_id, item.revision_id
-      order by item.sheet_id, max(delivery.transmittal_id) desc
+      group by item.sheet_id
     ) sent on true
     """
 }
