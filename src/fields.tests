@@ -58,15 +58,17 @@ test "a NUL is refused with its field's name, and nothing is saved" {
 // ## Any text, in each field
 
 // Every field that takes text of the caller's own choosing.
-table Field     | key: Str        | must_show: Bool {
-  account_name  | "name"          | true
-  project_name  | "name"          | true
-  title         | "title"         | true
-  file_location | "file_location" | true
-  subject       | "subject"       | true
-  description   | "description"   | false
-  comment       | "comment"       | false
-  note          | "note"          | false
+table Field        | key: Str        | must_show: Bool {
+  account_name     | "name"          | true
+  project_name     | "name"          | true
+  title            | "title"         | true
+  file_location    | "file_location" | true
+  subject          | "subject"       | true
+  description      | "description"   | false
+  comment          | "comment"       | false
+  note             | "note"          | false
+  catch_up_subject | "subject"       | true
+  catch_up_note    | "note"          | false
 }
 
 // Sends a request that's in order, unless `text` is wrong for the field. `code` is a sheet number
@@ -93,6 +95,13 @@ fn send(team: Team, code: Str, field: Field, text: Str) -> scenarios.Reply {
       body = body.put("revision_ids", [revision]).put("recipient_ids", [team.rae.id()])
       drafter.post("/transmittals", body.finish())
     }
+    :catch_up_subject | :catch_up_note => {
+      if field is :catch_up_note { body = body.put("subject", "Deck") }
+      sheet = drafter.add_sheet(code).int_at("id")
+      expect drafter.issue([team.release(sheet, "A")], [team.rae.id()]).status() == 201
+      _ = team.release(sheet, "B")
+      drafter.post("/distribution/catch-ups", body.finish())
+    }
   }
 }
 
@@ -105,6 +114,8 @@ fn expect_right_answers(team: Team, case: Int, text: Str) {
     reply = send(team, "S-{case}-{Int(field)}", field, text)
     if text.has(0) or (field.must_show and is_blank) {
       expect is_refused_for(field.key, reply)
+    } else if field is :catch_up_subject | :catch_up_note {
+      expect reply.status() == 200 and reply.text_at("transmittals.0.{field.key}") == text
     } else {
       expect reply.status() == 201 and reply.text_at(field.key) == text
     }

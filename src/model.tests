@@ -25,6 +25,8 @@ type Step =
   | decide(Who, Age, Bool)
   | issue(Who, Age, Who)
   | acknowledge(Who, Age)
+  | catch_up(Who, Who?, Sheet?)
+  | stop(Who, Who, Sheet?)
   | set_roles(Who, Roles)
   | leave(Who)
   | release(Sheet)       // Dee registers a revision, and Cho approves it.
@@ -56,6 +58,7 @@ type Project {
   revisions: List<Revision> = [],
   packages: List<Package> = [],
   acknowledgments: List<Acknowledgment> = [],  // oldest first
+  stops: List<(Who, Sheet)> = [],
 }
 
 // ## Steps
@@ -126,6 +129,7 @@ fn Project.issue(edit self, by: Actor, take revisions: List<Revision>, take to: 
 
   expect reply.status() == expected
   if expected == 201 {
+    @stops.retain(((who, sheet)) => not (to.has(who) and revisions.any(r => r.sheet == sheet)))
     @packages.push(Package { id: reply.int_at("id"), revisions, to })
   }
 }
@@ -159,6 +163,56 @@ fn Project.acknowledge(edit self, who: Who, at: Int) {
   }
 }
 
+fn Project.catch_up(edit self, by: Actor, only_who: Who?, only_sheet: Sheet?) {
+  recipient_ids = only_who.map(who => List.filled(1, @actor(who).member.id()))
+  reply = by.member.catch_up(recipient_ids, @ids_for(only_sheet))
+  expected = if not by.roles.drafter {
+    by.refusal()
+  } else if only_who is some(who) and not @actor(who).roles.recipient {
+    422
+  } else {
+    200
+  }
+
+  expect reply.status() == expected
+  if expected != 200 { return }
+
+  var issued = List<Package>()
+  for who in Who.all.filter(who => who == (only_who else who)) {
+    revisions = Sheet.all
+      .filter(sheet => sheet == (only_sheet else sheet) and @holding(who, sheet)?.state == "unsent")
+      .filter_map(sheet => @current(sheet))
+    if revisions.is_empty() or not @actor(who).roles.recipient { continue }
+    if issued.find_where(package => package.revisions == revisions) is some(at) {
+      issued[at].to.push(who)
+    } else {
+      id = reply.int_at("transmittals.{issued.size}.id")
+      issued.push(Package { id, revisions, to: [who] })
+    }
+  }
+
+  expect reply.int_at("transmittals.size") == issued.size
+  for at, package in issued {
+    @packages.push(package)
+    expect reply.int_at("transmittals.{at}.number") == @packages.size
+  }
+}
+
+fn Project.stop(edit self, by: Actor, who: Who, only_sheet: Sheet?) {
+  reply = by.member.stop(@actor(who).member.id(), @ids_for(only_sheet))
+  expect reply.status() == if by.roles.drafter { 200 } else { by.refusal() }
+  if not by.roles.drafter { return }
+
+  before = @stops.size
+  for sheet in Sheet.all.filter(sheet => sheet == (only_sheet else sheet)) {
+    if @holding(who, sheet) is not none { @stops.push_unique((who, sheet)) }
+  }
+
+  expect reply.int_at("stopped") == @stops.size - before
+}
+
+fn Project.ids_for(self, only_sheet: Sheet?) -> List<Int>? { [@sheet_ids[Int(try only_sheet)]] }
+
 fn Project.give_roles(edit self, who: Who, roles: Roles) {
   edit actor = @people[Int(who)]
   set_roles(actor.member.project, actor.member.person, roles)
@@ -173,6 +227,8 @@ fn Project.take_step(edit self, step: Step) {
       @issue(@actor(who), [revision], [to])
     }
     :acknowledge(who, age) => @acknowledge(who, @packages.size - 1 - age)
+    :catch_up(by, who, sheet) => @catch_up(@actor(by), who, sheet)
+    :stop(by, who, sheet) => @stop(@actor(by), who, sheet)
     :set_roles(who, roles) => @give_roles(who, roles)
     :leave(who) => @give_roles(who, Roles {})
     :release(sheet) => {
@@ -203,6 +259,19 @@ data Line is Json {
   replacement_label: Text,
   replacement_sent: Bool,
   replacement_acknowledged: Bool,
+}
+
+// A line of the distribution.
+data Holding is Json {
+  recipient_id: Int,
+  recipient_name: Text,
+  sheet_id: Int,
+  sheet_number: Text,
+  current_revision_id: Int,
+  current_label: Text,
+  transmittal_id: Int,
+  sent_label: Text,
+  state: Text,
 }
 
 data Status is Json { id: Int, sequence: Int, status: Text }
@@ -253,10 +322,43 @@ fn Project.line(self, who: Who, sheet: Sheet) -> Line? {
   }
 }
 
+// This doesn't ask whether they're still a recipient.
+fn Project.holding(self, who: Who, sheet: Sheet) -> Holding? {
+  own = @packages.filter(package => package.to.has(who))
+  latest = try own.last_where(package => package.revisions.any(r => r.sheet == sheet))
+  sent = try latest.revisions.first_where(revision => revision.sheet == sheet)
+  current = @current(sheet) else panic("a revision of it went out")
+  state = if @stops.has((who, sheet)) {
+    "stopped"
+  } else if not own.any(package => package.holds(current.id)) {
+    "unsent"
+  } else if @acknowledgments.any(each => each.by == who and each.package.holds(current.id)) {
+    "acknowledged"
+  } else {
+    "unacknowledged"
+  }
+
+  Holding {
+    recipient_id: @actor(who).member.id(),
+    recipient_name: who.name,
+    sheet_id: @sheet_ids[Int(sheet)],
+    sheet_number: "S-{Int(sheet)}",
+    current_revision_id: current.id,
+    current_label: current.label,
+    transmittal_id: latest.id,
+    sent_label: sent.label,
+    state,
+  }
+}
+
 fn Project.compare(self, page_size: PageSize) {
   manager = @cho.member
   expect read_pages<Line>(manager, "/superseded-acknowledgments", page_size)
     == Who.all.flat_map(who => Sheet.all.filter_map(sheet => @line(who, sheet)))
+
+  recipients = Who.all.filter(who => @actor(who).roles.recipient)
+  expect read_pages<Holding>(manager, "/distribution", page_size)
+    == recipients.flat_map(who => Sheet.all.filter_map(sheet => @holding(who, sheet)))
 
   // The proofs take `current_sequence` on trust, so it's compared as well as each status.
   expect read_pages<Current>(manager, "/sheets", 3) == Sheet.all.map(sheet => Current {
