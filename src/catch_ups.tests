@@ -1,4 +1,6 @@
 import keys
+import tasks
+import time
 import server/scenarios
 import ./access { Roles }
 import ./helpers { add_team, set_roles, test_keys }
@@ -128,5 +130,81 @@ test "a line is acknowledged by any package with the current revision, in whatev
     again = dee.issue([job.s1_b], [tom.id()])
     expect again.int_at("number") == 5 and lines(dee)[5] == "Tom S-1 acknowledged"
     expect dee.get("/distribution").int_at("items.5.transmittal_id") == again.int_at("id")
+  })
+}
+
+// ## Faults and races
+
+test "a catch-up goes out whole or not at all, and once if it's retried, whatever fails" {
+  set_time_limit(5m)
+  with_trial(job => {
+    dee = job.team.drafter
+    _ = simulate(() => dee.with_key("k").catch_up())
+    expect (dee.get("/transmittals").int_at("items.size"), lines(dee, "state=unsent").size) is (
+      2,
+      4,
+    ) | (4, 0)
+
+    retry = dee.with_key("k").catch_up()
+    expect job.issued(retry) == ["3: S-1 B to Rae, Tom", "4: S-1 B, S-3 B to Sam"]
+    expect dee.get("/transmittals").int_at("items.size") == 4
+  })
+}
+
+fn times_sent(issued: [Text], revision: Str, name: Str) -> Int {
+  issued.count(one => one.contains(revision) and one.contains(name))
+}
+
+test "catch-ups that race each other and an approval send each revision once, while it's current" {
+  set_time_limit(5m)
+  with_trial(job => {
+    dee = job.team.drafter
+    c = dee.register(job.sheets[0], "C").int_at("id")
+    (approval, racers) = simulate(
+      only: [],
+      () => tasks.all(
+        () => job.team.checker.decide(c, "approved"),
+        () => tasks.map_index(2, _ => dee.catch_up()),
+      ),
+    )
+
+    approved_at = time.parse(approval.text_at("checked_at")) else panic("it is a time")
+    var issued = List<Text>()
+    for reply in racers + [dee.catch_up()] {
+      for i, one in job.issued(reply) {
+        at = time.parse(reply.text_at("transmittals.{i}.issued_at")) else panic("it is a time")
+        if one.contains("S-1 B") { expect at <= approved_at }
+        issued.push(one)
+      }
+    }
+
+    for name in ["Rae", "Sam", "Tom"] {
+      expect times_sent(issued, "S-1 C", name) == 1 and times_sent(issued, "S-1 B", name) <= 1
+    }
+
+    expect times_sent(issued, "S-3 B", "Sam") == 1
+    expect lines(dee, "state=unsent").is_empty()
+  })
+}
+
+test "a catch-up doesn't undo a stop that it races, or repeat a transmittal that came first" {
+  set_time_limit(5m)
+  with_trial(job => {
+    dee = job.team.drafter
+    (reply, (stop, by_hand)) = simulate(
+      only: [],
+      () => tasks.all(
+        () => dee.catch_up(),
+        () => tasks.all(
+          () => dee.stop(job.team.rae.id()),
+          () => dee.issue([job.s1_b], [job.tom.id()]),
+        ),
+      ),
+    )
+
+    expect stop.int_at("stopped") == 2 and lines(dee)[0] == "Rae S-1 stopped"
+    came_first = by_hand.int_at("number") == 3
+    expect times_sent(job.issued(reply), "S-1 B", "Tom") == if came_first { 0 } else { 1 }
+    expect lines(dee, "state=unsent").is_empty()
   })
 }

@@ -21,6 +21,7 @@ from register import ADMIN, serve
 
 FILE = {"file_location": "deck.pdf", "file_sha256": "0" * 64}
 EVERY_ROLE = {"manager": True, "drafter": True, "checker": True, "recipient": True}
+TABLES = {"catch-up": "transmittal"}
 
 
 class Scene:
@@ -39,14 +40,25 @@ class Scene:
         cover = {"subject": "Deck", "revision_ids": [a], "recipient_ids": [self.rae, self.eve]}
         package = self.add("/transmittals", cover)
 
-        # Each is under the table that it adds to.
+        # Rae lacks B of another sheet.
+        other = self.add("/sheets", {"number": "S-9", "title": "Rail"})
+        for label in "AB":
+            revision = self.add(f"/sheets/{other}/revisions", {"label": label, **FILE})
+            check = f"{self.path}/revisions/{revision}/check"
+            server.call(self.token, "POST", check, {"verdict": "approved"})
+            if label == "A":
+                only_rae = {"revision_ids": [revision], "recipient_ids": [self.rae]}
+                self.add("/transmittals", {**cover, **only_rae})
+
+        # Each is under the table that it adds to, unless TABLES gives that.
         self.writes = {
             "sheet": ("/sheets", {"number": "S-2", "title": "Pier"}),
             "revision": (f"/sheets/{sheet}/revisions", {"label": "C", **FILE}),
             "revision_check": (f"/revisions/{b}/check", {"verdict": "approved"}),
             "transmittal": ("/transmittals", cover),
             "acknowledgment": (f"/inbox/{package}/acknowledgment", {}),
-            "stop": ("/distribution/stops", {"recipient_id": self.rae}),
+            "stop": ("/distribution/stops", {"recipient_id": self.rae, "sheet_ids": [sheet]}),
+            "catch-up": ("/distribution/catch-ups", {"subject": "Rail"}),
         }
 
     def add(self, path, body):
@@ -84,12 +96,12 @@ def send_across(scene, withdraw, method, path, body):
         return link.getresponse().status, refusal
 
 
-def held_in_its_body(scene, table, withdraw):
-    path, body = scene.writes[table]
+def held_in_its_body(scene, name, withdraw):
+    path, body = scene.writes[name]
     return send_across(scene, withdraw, "POST", scene.path + path, body)
 
 
-def held_behind_another_write(scene, table, withdraw):
+def held_behind_another_write(scene, name, withdraw):
     database.run("begin")
     database.run("lock table sheet in share mode")
 
@@ -97,41 +109,46 @@ def held_behind_another_write(scene, table, withdraw):
     taken = {"number": "S-1", "title": "Deck"}
     ahead = pool.submit(server.send, scene.drafter, "POST", f"{scene.path}/sheets", taken)
     database.wait_until_blocking(ahead)
-    return race(scene, table, withdraw, ahead=1)
+    return race(scene, name, withdraw, ahead=1)
 
 
-def held_as_it_saves(scene, table, withdraw):
+def held_as_it_saves(scene, name, withdraw):
     database.run("begin")
-    database.run(f"lock table {table} in share mode")
-    return race(scene, table, withdraw, ahead=0)
+    database.run(f"lock table {TABLES.get(name, name)} in share mode")
+    return race(scene, name, withdraw, ahead=0)
 
 
-def race(scene, table, withdraw, ahead):
+def race(scene, name, withdraw, ahead):
     """Returns the write's status, and the refusal if the administrator was answered first."""
-    path, body = scene.writes[table]
+    path, body = scene.writes[name]
     write = pool.submit(server.send, scene.token, "POST", scene.path + path, body)
     database.wait_until_blocking(write, waiters=ahead + 1)
     withdrawal = pool.submit(withdraw, scene)
     has_waited = database.comes_to_block(withdrawal, waiters=ahead + 2)
     database.run("commit")
     refusal = withdrawal.result()
-    return write.result()[0], None if has_waited else refusal
+    status, reply = write.result()
+
+    # A catch-up's reply is read after its commit, and the administrator who waited may come between.
+    if has_waited and (name, status, reply.get("code")) == ("catch-up", 409, "already_done"):
+        return 200, None
+    return status, None if has_waited else refusal
 
 
 with connect() as database, serve(int(os.environ["PORT"])) as server, ThreadPoolExecutor() as pool:
     wrong = []
-    for table, withdraw, hold in itertools.product(
+    for name, withdraw, hold in itertools.product(
         Scene().writes,
         [revoke_token, replace_token, remove_roles],
         [held_in_its_body, held_behind_another_write, held_as_it_saves],
     ):
-        scene, count = Scene(), f"select count(*) from {table}"
+        scene, count = Scene(), f"select count(*) from {TABLES.get(name, name)}"
         before = int(database.run(count))
-        status, refusal = hold(scene, table, withdraw)
+        status, refusal = hold(scene, name, withdraw)
         saved = int(database.run(count)) - before
-        accepted = 200 if table in ["acknowledgment", "stop"] else 201
+        accepted = 200 if name in ["acknowledgment", "stop", "catch-up"] else 201
         if (status, saved) != ((refusal, 0) if refusal else (accepted, 1)):
-            wrong.append(f"{table}, {withdraw.__name__}, {hold.__name__}: {status}, saved {saved}")
+            wrong.append(f"{name}, {withdraw.__name__}, {hold.__name__}: {status}, saved {saved}")
 
     # Even a GET may have a body, which the server waits for.
     for path, withdraw in itertools.product(
