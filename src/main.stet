@@ -53,6 +53,10 @@ claim before revisions.find_standings(_, _, _) inside db.change { access.take_se
 claim before access.new_revisions(_) inside db.change { access.take_seat returned _ }
 claim before access.new_acknowledgments(_) inside db.change { access.take_seat returned _ }
 
+// A catch-up finds what's unsent under that lock, and a stop takes its turn too.
+claim before catch_ups.find_needs(_, _, _) inside db.change { access.take_seat returned _ }
+claim before access.new_stops(_) inside db.change { access.take_seat returned _ }
+
 // Writes rest on who holds which role, so the administrator locks the project to change that.
 claim before access.editable_members(_) inside db.change { access.lock_project returned _ }
 
