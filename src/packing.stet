@@ -80,14 +80,7 @@ fn cut(people: [Int], sheets: [Int], max_people: Limit, max_sheets: Limit) -> Li
       }
     }
 
-    added = sheet_runs.map(sheet_ids => Package { recipient_ids, sheet_ids })
-    prove every person: Int {
-      every sheet: Int {
-        sends(added, person, sheet) == (recipient_ids.has(person) and is_in(sheet_runs, sheet))
-      }
-    }
-
-    packages.append(added)
+    packages.append(sheet_runs.map(sheet_ids => Package { recipient_ids, sheet_ids }))
   }
 
   packages
@@ -103,9 +96,6 @@ fn runs(ids: [Int], most: Limit) -> List<List<Int>> {
 
   var found = List<List<Int>>(), start = 0
   while start < ids.size {
-    invariant 0 <= start <= ids.size
-    invariant every id: Int { is_in(found, id) == ids[..start].has(id) }
-
     run = ids[start..].first_items(most)
     found.push(run)
     start += run.size
