@@ -63,3 +63,12 @@ with serve(int(os.environ["PORT"])) as server, ThreadPoolExecutor(4) as pool:
     rest = timed(manager, "GET", f"/superseded-acknowledgments?after={first['next']}")
     lines = [(line["recipient_id"], line["sheet_id"]) for line in first["items"] + rest["items"]]
     assert lines == [(who, sheet) for who in [ids[0], ids[-1]] for sheet in sorted(sheets[:150])]
+
+    assert len(timed(drafter, "GET", "/distribution")["items"]) == 200
+    stop = {"recipient_id": ids[0], "sheet_ids": sheets}
+    assert timed(drafter, "POST", "/distribution/stops", stop) == {"stopped": SHEETS}
+    body = {"subject": NAME, "note": LONG, "recipient_ids": ids, "sheet_ids": sheets}
+    [cover] = timed(drafter, "POST", "/distribution/catch-ups", body)["transmittals"]
+    issued = timed(manager, "GET", f"/transmittals/{cover['id']}")
+    assert len(issued["items"]) == 150
+    assert [person["id"] for person in issued["recipients"]] == ids[1:]

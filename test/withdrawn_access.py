@@ -129,7 +129,7 @@ def race(scene, name, withdraw, ahead):
     refusal = withdrawal.result()
     status, reply = write.result()
 
-    # A catch-up's reply is read after its commit, and the administrator who waited may come between.
+    # A catch-up's reply is read after its commit, and a waiting administrator may come between.
     if has_waited and (name, status, reply.get("code")) == ("catch-up", 409, "already_done"):
         return 200, None
     return status, None if has_waited else refusal
