@@ -41,6 +41,8 @@ Once it's ready, this takes a drawing from its drafter to its recipient, on a ne
     revise B
     call $cho POST /projects/1/revisions/2/check '{"verdict": "approved"}'
     call $cho GET /projects/1/superseded-acknowledgments  # Rae holds A, and hasn't been sent B
+    call $dee GET '/projects/1/distribution?state=unsent'
+    call $dee POST /projects/1/distribution/catch-ups '{"subject": "Revised"}'  # sends her B
 
 ## Routes
 Send `Authorization: Bearer TOKEN`. The administrator's token is `ADMIN_TOKEN`, and they have no role
@@ -74,7 +76,22 @@ with the wrong role gets 403, and someone with none gets 404.
 | `GET /inbox`, `/inbox/:transmittal` | recipient | Lists the caller's packages, or shows one with its items |
 | `POST /inbox/:transmittal/acknowledgment` | recipient | Acknowledges it, and shows what was accepted |
 | `GET /superseded-acknowledgments` | manager | Has a line for each recipient and sheet whose last acknowledged revision is superseded, with `replacement_sent` and `replacement_acknowledged` |
+| `GET /distribution` | office | Has a line for each present recipient and each sheet that they were ever sent, in order of those ids. Filter by any of `recipient_id`, `sheet_id` and `state` |
+| `POST /distribution/catch-ups` | drafter | Takes `{subject, note?, recipient_ids?, sheet_ids?}`, sends the current revision for each `unsent` line within those lists, and answers `{transmittals}` |
+| `POST /distribution/stops` | drafter | Stops the lines of `{recipient_id, sheet_ids?}`, and answers `{stopped}`, the count of those newly stopped |
 
+- **A line of the distribution** has `recipient_id`, `recipient_name`, `sheet_id`, `sheet_number`,
+  `current_revision_id` and `current_label`. Its `transmittal_id` and `sent_label` are from the
+  latest transmittal that sent them the sheet. Its `state` is the first that fits of `stopped`,
+  `unsent` (they haven't been sent the current revision), `acknowledged` (they've acknowledged any
+  package that has it) and `unacknowledged`.
+- **A catch-up** issues ordinary transmittals, or none if there's nothing to send. People who need
+  exactly the same revisions share one, cut by id into runs of 200 people and 1,000 sheets. They're
+  numbered by their lowest recipient id, and then their lowest sheet id. A drafter who loses access
+  just as theirs is saved may get 409 `already_done`, which means that it went out.
+- **A stop** keeps catch-ups from sending that person that sheet, until a drafter sends it to them by
+  `POST /transmittals`. It works while they lack the role, and passes over a sheet that they were
+  never sent.
 - **Drawing files** stay in your own store. A revision has its file's location and SHA-256, in
   lower-case hex, so a recipient can tell that they have the right one. The server never fetches it.
 - **A revision's writers** can neither approve nor reject it. They're whoever registered it, which
@@ -83,8 +100,9 @@ with the wrong role gets 403, and someone with none gets 404.
   person with two accounts, so only the administrator makes those.
 - **Sheet numbers and revision labels** are the drafter's, as on the title block. They're made of
   A-Z, 0-9, `-`, `.` and `_`. A number is unique in its project, and a label in its sheet.
-- **Limits.** A transmittal has up to 1,000 revisions and 200 recipients. A label has up to 16
-  characters, a sheet number 64, a name, title or subject 200, and other text 2,000.
+- **Limits.** A transmittal has up to 1,000 revisions and 200 recipients. A catch-up's or a stop's
+  list has 1 to 1,000 different sheets, or 1 to 200 recipients. A label has up to 16 characters, a
+  sheet number 64, a name, title or subject 200, and other text 2,000.
 - **Text** is kept as sent. A name, title, subject or file location is refused if it has nothing but
   white space, U+200B, U+200C, U+200D, U+2060 and U+FEFF. Any text with a NUL (U+0000) is refused.
   Either way, the 400 names the `field`.
@@ -93,7 +111,7 @@ with the wrong role gets 403, and someone with none gets 404.
 - **To retry a write safely,** send the same `Idempotency-Key` header, within a day.
 - **An error** is `{error, code?, field?}`. The register's own codes are `own_revision` (403);
   `number_taken`, `label_taken`, `already_checked`, `superseded` and `not_current` (409); and
-  `unknown_revision` and `not_a_recipient` (422).
+  `unknown_revision`, `unknown_sheet` and `not_a_recipient` (422).
 
 ## What's proved, and what isn't
 NOTES.md numbers the rules. A proof can't see what SQL does, so each is about the rows that a request
@@ -113,9 +131,13 @@ was given. That the SQL reads and saves the right ones is only tested.
   that they last acknowledged is earlier than the current one. It names that acknowledgment, and
   says truly whether they were sent the replacement, and have acknowledged it. Choosing whom to look
   at is only tested, so no proof says that nobody is missed.
-- *The lock.* Those reads for a transmittal or a check, and each new revision, acknowledgment or
-  change of roles, follow a call that locks the project, in the same transaction. That the call
-  makes changes take turns is only tested.
+- *Rule 8.* Given who needs which sheets, the packages that are planned for a catch-up give each
+  person all of theirs and no other. None is empty, or over the limits that the plan was given.
+  Finding the `unsent` lines and issuing the plan are only tested. So are who shares a package, their
+  order, and that nobody gets a sheet twice.
+- *The lock.* Those reads for a transmittal, a catch-up or a check, and each new revision,
+  acknowledgment, stop or change of roles, follow a call that locks the project, in the same
+  transaction. That the call makes changes take turns is only tested.
 
 **Checked as the server runs,** and the request fails with 500 if it isn't so:
 - A sheet's latest approval, as it was read, doesn't contradict the revision's own verdict.
@@ -146,8 +168,12 @@ Locking the row in `project` won't do, since the server's lock on a project is a
 - *Rule 7.* Each write, held up in its body, in the queue or as it saves, while its caller loses
   their token or their roles. A transmittal that races the removal of its recipient.
 - That each field of free text keeps what it's sent, or refuses blank text or a NUL by name.
-- The whole report, each status and each inbox, against a plain model with two projects, changing
-  roles and small pages.
+- The whole report, the distribution, each catch-up and stop, each status and each inbox, against a
+  plain model with two projects, changing roles and small pages.
+- *Rule 8.* Catch-ups that race each other, an approval, a stop or a transmittal, in simulation.
+- *Rule 9.* That a catch-up goes out whole or not at all, and once if it's retried, through crashes
+  and lost replies.
+- *Rule 10.* What ends a stop, and that one changes no transmittal, inbox or line of the report.
 - Approvals that race transmittals: in simulation, on two real copies of the server, and against a
   program that skips the lock, at each isolation level.
 - Acknowledgments that race each other, an approval or the report, and one that's held uncommitted
@@ -156,11 +182,24 @@ Locking the row in `project` won't do, since the server's lock on a project is a
 - That the report reads at most two rows for each item and recipient, on two projects of 1,000
   sheets, with and without Postgres's statistics.
 - That a project's routes together read at most 100 rows for each of its revisions and items, on
-  three shapes of project, whether the statistics are missing, fresh or older than the project.
+  three shapes of project, whether the statistics are missing, fresh or older than the project. The
+  three under /distribution are counted apart, and may read as many again.
 
 The report reads all of a project's acknowledgments. With 1,000 sheets that 200 recipients had each
 acknowledged 30 times, a page took about 2 seconds. So did a page about one sheet with 1,000
 revisions. Nothing limits how many a manager asks for at once, and 30 large ones held up other
 projects for 4 seconds.
+
+With 200,000 lines in the distribution, on four cores that Postgres shared:
+
+| Request | Took | If each line had been sent 30 times |
+|-|-|-|
+| A page, whether early or late in the list | 0.05 s | 0.15 s |
+| A page whose `state` makes it look at every line | 0.25 s | 3 s |
+| A catch-up where 200 people each need a different 50 of 1,000 sheets | 1.3 s | 10 s |
+| A catch-up where they each need a different 999 | 12 s | |
+
+A catch-up has ten minutes to finish. The project's other writes wait for it, and give up after their
+usual 30 seconds.
 
 Most of the scripts in test/ need `psql`, and are skipped without it.
