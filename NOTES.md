@@ -1,7 +1,10 @@
 # Notes
 
 ## Open questions about the spec
-None.
+- A corrected sheet goes by its new number and title in "what's sent out". That's taken to mean
+  transmittals issued afterward, since rule 4 keeps earlier ones as they were. A correction makes no
+  line `unsent`, so nothing tells those who hold the old number. Should anything? For now a drafter
+  sends the sheet again by hand.
 
 ## Rules that must always hold
 1. Only a sheet's current approved revision goes out, even if an approval and a transmittal arrive
@@ -11,7 +14,8 @@ None.
    registered it, or an earlier revision of the same sheet with the same SHA-256, whatever that
    one's status. Any other checker can check it.
 4. An issued transmittal never changes, so an acknowledgment always shows the exact set that was
-   accepted.
+   accepted. It keeps the sheet numbers and titles that it was issued with, and their order, however
+   those sheets are corrected later.
 5. Recipients see and acknowledge only their own packages, and nobody sees a project that they
    aren't in.
 6. The manager's report has everyone who last acknowledged a revision that's now superseded, and
@@ -23,6 +27,10 @@ None.
 9. All of a catch-up's transmittals are issued, or none. Each is an ordinary one, under rules 1 and 4.
 10. A stop changes no transmittal, acknowledgment, inbox or line of the manager's report. It ends
     when that person is sent that sheet by hand, and in no other way.
+11. No two sheets of a project have the same number at once, even if corrections and new sheets
+    arrive at the same moment.
+12. A correction isn't a revision. It changes no revision's status, and no line's `state` in the
+    distribution. The sheet keeps its id, revisions, checks and stops.
 
 ## Other rules
 - A sheet's revisions are ordered by when they were registered, and not by their labels.
@@ -31,7 +39,12 @@ None.
 - A writer gets `own_revision` even if the revision is already checked or superseded.
 - A check that's already recorded stands, even one that rule 3 would now refuse.
 - A revision is checked once. To overturn a verdict, register a new revision.
-- Sheets, revisions and checks can't be edited or deleted, and an account can't be renamed or deleted.
+- Revisions and checks can't be edited or deleted, and an account can't be renamed or deleted. A
+  sheet can't be deleted, and only its number and title can be corrected.
+- Nothing records who corrected a sheet, or when. Its earlier numbers and titles are only kept in the
+  transmittals that went out with them.
+- The list of sheets is paged by number, so one that's renumbered between two pages may be on both,
+  or on neither.
 - A transmittal that names any revision that isn't current, or anyone who isn't one of the project's
   recipients, is refused whole.
 - A package is acknowledged whole, and can be even after its revisions are superseded. Acknowledging
