@@ -366,7 +366,7 @@ pub fn deliveries(office: Office) -> sql.Rows<Deliveries> {
   Deliveries.readable(office.seat.project)
 }
 
-// All that a package says of a revision.
+// All that a package says of a revision. The number and title are the sheet's when it went out.
 pub data Item is Json, Row {
   revision_id: Id<Revisions>,
   sheet_number: Text,
@@ -378,10 +378,9 @@ pub data Item is Json, Row {
 
 fn described(seat: Seat, chosen: sql.Rows<Items>) -> sql.Rows<Item> {
   """
-    select item.revision_id, sheet.number as sheet_number, sheet.title as sheet_title,
+    select item.revision_id, item.sheet_number, item.sheet_title,
       revision.label, revision.file_location, revision.file_sha256
     from {chosen}
-    join {Sheets.readable(seat.project)} on sheet.id = item.sheet_id
     join {Revisions.readable(seat.project)} on revision.id = item.revision_id
     """
 }

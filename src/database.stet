@@ -243,5 +243,29 @@ pub Migrations is db.Schema {
           foreign key (project_id, stopped_by) references member)
         """,
     ).ignorable(),
+
+    // An item keeps the number and title that its sheet had when it went out. The database copies
+    // them, so they're right whichever program issues it. No sheet has changed before this step, so
+    // old items take the present ones. item_is_final would refuse that, so it's off for that one
+    // statement, while the table is locked.
+    db.step(
+      "add_item_sheet_names",
+      """
+        alter table item add column sheet_number text, add column sheet_title text;
+        alter table item disable trigger user;
+        update item set sheet_number = sheet.number, sheet_title = sheet.title
+        from sheet where sheet.id = item.sheet_id;
+        alter table item enable trigger user;
+        alter table item alter sheet_number set not null, alter sheet_title set not null;
+        create function copy_sheet_names() returns trigger language plpgsql as $$
+          begin
+            select number, title into new.sheet_number, new.sheet_title
+            from sheet where id = new.sheet_id;
+            return new;
+          end $$;
+        create trigger copy_sheet_names before insert on item
+          for each row execute function copy_sheet_names()
+        """,
+    ).ignorable(),
   ]
 }
