@@ -66,6 +66,7 @@ with the wrong role gets 403, and someone with none gets 404.
 | `GET /members` | office | Lists members and their roles |
 | `POST /sheets` | drafter | Adds a sheet, `{number, title}` |
 | `GET /sheets`, `/sheets/:sheet` | office | Shows sheets, with their current revisions |
+| `PATCH /sheets/:sheet` | drafter | Corrects `{number?, title?}`, which needs at least one, and shows the sheet |
 | `POST /sheets/:sheet/revisions` | drafter | Registers `{label, file_location, file_sha256, description?}` |
 | `GET /sheets/:sheet/revisions`, `/revisions/:revision` | office | Shows revisions, with their checks. A `status` is `pending`, `current`, `rejected` or `superseded` |
 | `GET /pending-revisions` | office | Lists those that wait for a check |

@@ -283,7 +283,7 @@ pub Sheets is row_ids.Table {
 
 pub fn sheets(office: Office) -> sql.Rows<Sheets> { Sheets.readable(office.seat.project) }
 
-pub fn new_sheets(drafter: Drafter) -> sql.Writable<Sheets> {
+pub fn editable_sheets(drafter: Drafter) -> sql.Writable<Sheets> {
   Sheets.writable(drafter.office.seat.project)
 }
 

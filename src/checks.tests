@@ -82,7 +82,6 @@ test "the database refuses a check by the author, and any change to the history"
     expect not database_accepts("delete from revision_check")
     expect not database_accepts("update revision set author_id = 3")
     expect not database_accepts("delete from revision where label = 'B'")
-    expect not database_accepts("update sheet set title = 'Another'")
   })
 }
 

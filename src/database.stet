@@ -51,7 +51,7 @@ pub Migrations is db.Schema {
         """,
     ),
 
-    // A transmittal shows its sheets' numbers and titles, so those can't change either.
+    // This is dropped below, once a transmittal has its own copy of each number and title.
     db_rules.on_update("sheet_is_final", "sheet", "false"),
     // `sequence` counts a sheet's revisions from 1, and is what "earlier" means. Times come from
     // clock_timestamp(), since now() is from before the wait for the project's lock.
@@ -267,5 +267,14 @@ pub Migrations is db.Schema {
           for each row execute function copy_sheet_names()
         """,
     ).ignorable(),
+
+    // Now a sheet's number and title can be corrected. An older build would show the corrections on
+    // transmittals that were already issued, so it mustn't start.
+    db_rules.on_update(
+      "sheet_keeps_its_id",
+      "sheet",
+      "new.id = old.id and new.project_id = old.project_id",
+    ).ignorable(),
+    db_rules.drop("sheet_is_final").block_rollback(),
   ]
 }

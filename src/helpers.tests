@@ -72,6 +72,17 @@ pub fn Member.add_sheet(self, number: Str) -> Reply {
   )
 }
 
+pub fn Member.patch(self, path: Str, body: Str) -> Reply {
+  @person.client.patch("/projects/{@project}{path}", body)
+}
+
+pub fn Member.correct(self, sheet: Int, number: Str? = none, title: Str? = none) -> Reply {
+  var body = json.object()
+  if number is some(text) { body = body.put("number", text) }
+  if title is some(text) { body = body.put("title", text) }
+  @patch("/sheets/{sheet}", body.finish())
+}
+
 // `file` stands for the drawing's contents. Without it, each revision has a file of its own.
 pub fn Member.register(self, sheet: Int, label: Str, file: Str? = none) -> Reply {
   location = "vault/{@person.client.name}/{sheet}-{label}.pdf"

@@ -1,4 +1,4 @@
-// Drafters add a project's sheets.
+// Drafters add a project's sheets, and correct their numbers and titles.
 import error
 import json { Json }
 import sql { Row }
@@ -13,9 +13,15 @@ pub fn add_routes(edit router: http.Router<Identity>) {
   router.change("POST /projects/:project/sheets", add_sheet)
   router.query("GET /projects/:project/sheets", list_sheets)
   router.query("GET /projects/:project/sheets/:sheet", show_sheet)
+  router.change("PATCH /projects/:project/sheets/:sheet", correct_sheet)
 }
 
 data NewSheet is Json { number: SheetNumber, title: Name }
+
+data Correction { number: SheetNumber?, title: Name? }
+  where number is not none or title is not none, "must have a number or a title"
+
+Correction is Json { null_is_none = false }
 
 // The last three are none until a revision has been approved.
 pub data Sheet is Row {
@@ -47,11 +53,32 @@ pub fn with_current(office: Office) -> sql.Rows<Sheet> {
 
 fn add_sheet(drafter: Drafter, edit tx: Tx, new: NewSheet) -> Created<Sheet> {
   id = tx.execute_one<Id<Sheets>>("""
-    insert into {access.new_sheets(drafter)} (number, title) values ({new.number}, {new.title})
+    insert into {access.editable_sheets(drafter)} (number, title) values ({new.number}, {new.title})
     on conflict (project_id, number) do nothing returning id
     """)
-    else fail error.conflict("Another sheet has that number.", code: "number_taken")
+    else fail number_taken()
   Created(show_sheet(drafter.office, edit tx, id))
+}
+
+// The drafter holds the project's lock, so nobody takes the number or makes another correction
+// between these reads and the commit. Issued transmittals have their own copies of both fields.
+fn correct_sheet(drafter: Drafter, edit tx: Tx, sheet: Id<Sheets>, new: Correction) -> Sheet {
+  office = drafter.office
+  before = show_sheet(office, edit tx, sheet)
+  number: Text = new.number else before.number
+  title: Text = new.title else before.title
+  holder = tx.one<Id<Sheets>>("select id from {access.sheets(office)} where number = {number}")
+  if holder is some(id) and id != sheet { fail number_taken() }
+
+  tx.must_change("""
+    update {access.editable_sheets(drafter)} set number = {number}, title = {title}
+    where id = {sheet}
+    """)
+  show_sheet(office, edit tx, sheet)
+}
+
+fn number_taken() -> error.Error {
+  error.conflict("Another sheet has that number.", code: "number_taken")
 }
 
 fn list_sheets(office: Office, edit tx: Tx, paging: Paging) -> Page<Sheet> {

@@ -37,9 +37,12 @@ test "a sheet's number has one spelling, and is used once in a project" {
   })
 }
 
-test "the database keeps a sheet, even one with no revisions" {
+test "the database keeps a sheet, with its id and its project, even one with no revisions" {
   with_server(() => {
     expect add_team().drafter.add_sheet("S-101").status() == 201
+    other = helpers.add_project("tunnel")
     expect not database_accepts("delete from sheet")
+    expect not database_accepts("update sheet set id = 9")
+    expect not database_accepts("update sheet set project_id = {other}")
   })
 }

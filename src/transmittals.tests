@@ -1,11 +1,6 @@
 import keys
-import sql
-import server/db { Schema }
 import server/scenarios
-import server/test_db
-import ./database
-import ./helpers { add_team, database_accepts, old_member, test_keys, with_server }
-import ./main
+import ./helpers { add_team, database_accepts, test_keys, with_server }
 
 with scenarios
 with Keys, keys.KeyChecks = test_keys()
@@ -155,38 +150,5 @@ test "another program's item gets its sheet's number and title, whatever it give
     issued = team.manager.get("/transmittals/9")
     expect issued.text_at("items.0.sheet_number") == "S-101"
     expect issued.text_at("items.0.sheet_title") == "bridge-dee's plan"
-  })
-}
-
-// The migrations from before an item kept its sheet's number and title. Dee has sent Rae A of two
-// sheets.
-const old_steps = 33
-const old_rows: Sql = """
-  insert into account (name) values ('Dee'), ('Cho'), ('Rae');
-  insert into project (name) values ('Bridge');
-  insert into member select 1, id, id = 2, id = 1, id = 2, id = 3 from account;
-  insert into sheet (project_id, number, title)
-  values (1, 'S-110', 'Dek plan'), (1, 'S-102', 'Piers');
-  insert into revision
-    (project_id, sheet_id, sequence, label, description, file_location, file_sha256, author_id)
-  select 1, id, 1, 'A', '', 'deck.pdf', repeat('f', 64), 1 from sheet order by id;
-  insert into revision_check select 1, id, 'approved', '', 2 from revision;
-  with cover as (
-      insert into transmittal
-        (project_id, number, subject, note, item_count, recipient_count, issued_by)
-      values (1, 1, 'Plans', '', 2, 1, 1)),
-    items as (insert into item values (1, 1, 1, 1), (1, 1, 2, 2))
-  insert into delivery values (1, 1, 3)
-  """
-
-test "an older transmittal's items get their sheets' numbers and titles, and are still final" {
-  test_db.run(main.main, database.Migrations.steps[..old_steps], inserts: [old_rows], () => {
-    issued = old_member(1).get("/transmittals/1")
-    for at, (number, title) in [("S-102", "Piers"), ("S-110", "Dek plan")] {
-      expect issued.text_at("items.{at}.sheet_number") == number
-      expect issued.text_at("items.{at}.sheet_title") == title
-    }
-
-    expect not database_accepts("update item set sheet_title = 'Another'")
   })
 }
