@@ -8,7 +8,7 @@ with scenarios
 with Keys, keys.KeyChecks = test_keys()
 
 const count_rows: Sql = """
-  select (select count(*) from sheet) + (select count(*) from revision)
+  select (select string_agg(number, ' ' order by id) from sheet), (select count(*) from sheet) + (select count(*) from revision)
     + (select count(*) from revision_check) + (select count(*) from transmittal)
     + (select count(*) from acknowledgment) + (select count(*) from stop)
   """
@@ -57,6 +57,7 @@ test "every mix of roles reaches just the routes that README.md gives it" {
     expect ann.get("/superseded-acknowledgments").status() == if manager { 200 } else { refusal }
 
     expect_write(if drafter { 201 } else { refusal }, () => ann.add_sheet("S-2"))
+    expect_write(if drafter { 200 } else { refusal }, () => ann.correct(sheet, "S-3"))
     expect_write(if drafter { 201 } else { refusal }, () => ann.register(sheet, "C"))
     expect_write(if drafter { 201 } else { refusal }, () => ann.issue([current], [team.rae.id()]))
     expect_write(if checker { 201 } else { refusal }, () => ann.decide(pending, "approved"))

@@ -62,6 +62,7 @@ table Field        | key: Str        | must_show: Bool {
   account_name     | "name"          | true
   project_name     | "name"          | true
   title            | "title"         | true
+  corrected_title  | "title"         | true
   file_location    | "file_location" | true
   subject          | "subject"       | true
   description      | "description"   | false
@@ -80,6 +81,8 @@ fn send(team: Team, code: Str, field: Field, text: Str) -> scenarios.Reply {
     :account_name => admin().post("/admin/accounts", body.finish())
     :project_name => admin().post("/admin/projects", body.finish())
     :title => drafter.post("/sheets", body.put("number", code).finish())
+    :corrected_title =>
+      drafter.patch("/sheets/{drafter.add_sheet(code).int_at("id")}", body.finish())
     :file_location | :description => {
       if field is :description { body = body.put("file_location", "deck.pdf") }
       body = body.put("label", "A").put("file_sha256", "f".repeat(64))
@@ -116,6 +119,8 @@ fn expect_right_answers(team: Team, case: Int, text: Str) {
       expect is_refused_for(field.key, reply)
     } else if field is :catch_up_subject | :catch_up_note {
       expect reply.status() == 200 and reply.text_at("transmittals.0.{field.key}") == text
+    } else if field is :corrected_title {
+      expect reply.status() == 200 and reply.text_at(field.key) == text
     } else {
       expect reply.status() == 201 and reply.text_at(field.key) == text
     }

@@ -48,6 +48,7 @@ fn set_up_project(name: Str) -> Customer {
     refused: [
       (outsider, "/projects/:project/* except /projects/:project/inbox/*"),
       (manager, "POST /projects/:project/*"),
+      (manager, "PATCH /projects/:project/*"),
     ],
     never_sees: [
       ([outsider], "select file_location from revision where sheet_id = {private_sheet}"),
@@ -59,6 +60,7 @@ fn set_up_project(name: Str) -> Customer {
         "select * from acknowledgment where recipient_id = {rae}",
       ),
       ([drafter, manager, outsider], "select * from revision_check"),
+      ([checker, manager, outsider], "select * from sheet"),
       ([drafter, checker, manager, outsider], "select * from member"),
     ],
     leavers: [

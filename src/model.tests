@@ -17,6 +17,10 @@ type Sheet = plan | section
 // Anyone may register either of these, on either sheet. With none, the file is a new one.
 type File = f | g
 
+// Sheets start as S-0 and S-1, so one of these is free at a time.
+type Number = Int where 0 <= it <= 2
+type Title = deck | piers
+
 // Counts back from the newest revision or transmittal.
 type Age = Int where 0 <= it <= 2
 
@@ -27,6 +31,7 @@ type Step =
   | acknowledge(Who, Age)
   | catch_up(Who, Who?, Sheet?)
   | stop(Who, Who, Sheet?)
+  | correct(Who, Sheet, Number?, Title?)
   | set_roles(Who, Roles)
   | leave(Who)
   | release(Sheet)       // Dee registers a revision, and Cho approves it.
@@ -45,7 +50,10 @@ data Revision {
   status: Text = "pending",
 }
 
-data Package { id: Int, revisions: List<Revision>, to: List<Who> }
+data Name { number: Text, title: Text }
+
+// `names` has every sheet's, as they were when it was issued.
+data Package { id: Int, revisions: List<Revision>, to: List<Who>, names: List<Name> }
 data Acknowledgment { by: Who, package: Package, at: Text }
 data Actor { member: Member, roles: Roles }
 
@@ -55,6 +63,7 @@ type Project {
   dee: Actor,
   cho: Actor,
   sheet_ids: List<Int>,
+  names: List<Name>,
   revisions: List<Revision> = [],
   packages: List<Package> = [],
   acknowledgments: List<Acknowledgment> = [],  // oldest first
@@ -130,7 +139,7 @@ fn Project.issue(edit self, by: Actor, take revisions: List<Revision>, take to: 
   expect reply.status() == expected
   if expected == 201 {
     @stops.retain(((who, sheet)) => not (to.has(who) and revisions.any(r => r.sheet == sheet)))
-    @packages.push(Package { id: reply.int_at("id"), revisions, to })
+    @packages.push(Package { id: reply.int_at("id"), revisions, to, names: @names })
   }
 }
 
@@ -153,8 +162,7 @@ fn Project.acknowledge(edit self, who: Who, at: Int) {
   expect reply.status() == expected
   if expected != 200 { return }
 
-  shown = List.filled_by(reply.int_at("items.size"), i => reply.int_at("items.{i}.revision_id"))
-  expect shown.sorted() == package.revisions.map(revision => revision.id).sorted()
+  expect json.decode<List<Item>>(reply.json_at("items")) == package.items()
   if @acknowledged_at(who, package) is some(first) {
     expect reply.text_at("acknowledged_at") == first
   } else {
@@ -187,7 +195,7 @@ fn Project.catch_up(edit self, by: Actor, only_who: Who?, only_sheet: Sheet?) {
       issued[at].to.push(who)
     } else {
       id = reply.int_at("transmittals.{issued.size}.id")
-      issued.push(Package { id, revisions, to: [who] })
+      issued.push(Package { id, revisions, to: [who], names: @names })
     }
   }
 
@@ -211,6 +219,25 @@ fn Project.stop(edit self, by: Actor, who: Who, only_sheet: Sheet?) {
   expect reply.int_at("stopped") == @stops.size - before
 }
 
+fn Project.correct(edit self, by: Actor, sheet: Sheet, number: Text?, title: Text?) {
+  reply = by.member.correct(@sheet_ids[Int(sheet)], number, title)
+  expected = if not by.roles.drafter {
+    by.refusal()
+  } else if number is none and title is none {
+    400
+  } else if Sheet.all.any(other => other != sheet and number == some(@names[Int(other)].number)) {
+    409
+  } else {
+    200
+  }
+
+  expect reply.status() == expected
+  if expected != 200 { return }
+
+  if number is some(text) { @names[Int(sheet)].number = text }
+  if title is some(text) { @names[Int(sheet)].title = text }
+}
+
 fn Project.ids_for(self, only_sheet: Sheet?) -> List<Int>? { [@sheet_ids[Int(try only_sheet)]] }
 
 fn Project.give_roles(edit self, who: Who, roles: Roles) {
@@ -229,6 +256,8 @@ fn Project.take_step(edit self, step: Step) {
     :acknowledge(who, age) => @acknowledge(who, @packages.size - 1 - age)
     :catch_up(by, who, sheet) => @catch_up(@actor(by), who, sheet)
     :stop(by, who, sheet) => @stop(@actor(by), who, sheet)
+    :correct(by, sheet, number, title) =>
+      @correct(@actor(by), sheet, number.map(n => "S-{n}"), title.map(one => "{one.name}"))
     :set_roles(who, roles) => @give_roles(who, roles)
     :leave(who) => @give_roles(who, Roles {})
     :release(sheet) => {
@@ -275,7 +304,16 @@ data Holding is Json {
 }
 
 data Status is Json { id: Int, sequence: Int, status: Text }
-data Current is Json { current_revision_id: Int?, current_sequence: Int? }
+data Item is Json { revision_id: Int, sheet_number: Text, sheet_title: Text }
+
+data Current is Json {
+  id: Int,
+  number: Text,
+  title: Text,
+  current_revision_id: Int?,
+  current_sequence: Int?,
+}
+
 data Received is Json { id: Int, acknowledged_at: Text? }
 data Page<T> { items: List<T>, next: Text? }
 
@@ -293,6 +331,15 @@ fn read_pages<T: Json + Owned + Copy>(reader: Member, path: Str, size: PageSize)
 
 fn Package.holds(self, id: Int) -> Bool { @revisions.any(revision => revision.id == id) }
 
+fn Package.items(self) -> List<Item> {
+  items = @revisions.map(revision => {
+    name = @names[Int(revision.sheet)]
+    Item { revision_id: revision.id, sheet_number: name.number, sheet_title: name.title }
+  })
+
+  items.sorted_by(item => item.sheet_number[..])
+}
+
 fn Project.current(self, sheet: Sheet) -> Revision? {
   copy try @revisions.first_where(r => r.sheet == sheet and r.status == "current")
 }
@@ -308,7 +355,7 @@ fn Project.line(self, who: Who, sheet: Sheet) -> Line? {
     recipient_id: @actor(who).member.id(),
     recipient_name: who.name,
     sheet_id: @sheet_ids[Int(sheet)],
-    sheet_number: "S-{Int(sheet)}",
+    sheet_number: @names[Int(sheet)].number,
     revision_id: held.id,
     label: held.label,
     transmittal_id: last.package.id,
@@ -342,7 +389,7 @@ fn Project.holding(self, who: Who, sheet: Sheet) -> Holding? {
     recipient_id: @actor(who).member.id(),
     recipient_name: who.name,
     sheet_id: @sheet_ids[Int(sheet)],
-    sheet_number: "S-{Int(sheet)}",
+    sheet_number: @names[Int(sheet)].number,
     current_revision_id: current.id,
     current_label: current.label,
     transmittal_id: latest.id,
@@ -361,7 +408,11 @@ fn Project.compare(self, page_size: PageSize) {
     == recipients.flat_map(who => Sheet.all.filter_map(sheet => @holding(who, sheet)))
 
   // The proofs take `current_sequence` on trust, so it's compared as well as each status.
-  expect read_pages<Current>(manager, "/sheets", 3) == Sheet.all.map(sheet => Current {
+  by_number = Sheet.all.sorted_by(sheet => @names[Int(sheet)].number[..])
+  expect read_pages<Current>(manager, "/sheets", 3) == by_number.map(sheet => Current {
+    id: @sheet_ids[Int(sheet)],
+    number: @names[Int(sheet)].number,
+    title: @names[Int(sheet)].title,
     current_revision_id: @current(sheet)?.id,
     current_sequence: @current(sheet)?.sequence,
   })
@@ -394,6 +445,13 @@ fn Project.compare_inboxes(self, page_size: PageSize) {
   }
 }
 
+fn Project.compare_transmittals(self) {
+  for package in @packages {
+    shown = @cho.member.get("/transmittals/{package.id}").json_at("items")
+    expect json.decode<List<Item>>(shown) == package.items()
+  }
+}
+
 // ## The tests
 
 // Random steps seldom get this far by themselves. It leaves Bo two packages, with different
@@ -420,6 +478,7 @@ fn open_project(site: Site, people: [Person], roles: [Roles]) -> Project {
   var project = Project {
     people: Who.all.map(who => join(id, people[Int(who)], roles[Int(who)])),
     sheet_ids: Sheet.all.map(sheet => dee.member.add_sheet("S-{Int(sheet)}").int_at("id")),
+    names: Sheet.all.map(sheet => Name { number: "S-{Int(sheet)}", title: "dee's plan" }),
     cho: join(id, add_person("cho"), Roles { checker: true, manager: true }),
     dee,
   }
@@ -446,6 +505,7 @@ test "the server agrees with a plain model" (steps: Steps, page_size: PageSize) 
     for project in projects {
       project.compare(page_size)
       project.compare_inboxes(page_size)
+      project.compare_transmittals()
     }
   })
 }
