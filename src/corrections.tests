@@ -2,6 +2,7 @@
 import json { Json }
 import keys
 import sql
+import tasks
 import server/db { Schema }
 import server/scenarios { Reply }
 import server/test_db
@@ -241,5 +242,69 @@ test "lines keep their states and stops, and the report and a catch-up have the 
 
     expect team.manager.get("/superseded-acknowledgments").text_at("items.0.sheet_number") == "T-1"
     expect job.issued(dee.catch_up()) == ["3: T-1 B to Rae", "4: S-3 B, T-1 B to Sam"]
+  })
+}
+
+// ## Faults and races
+
+test "a correction saves both fields or neither, whatever fails" {
+  set_time_limit(5m)
+  with_job(job => {
+    dee = job.dee.with_key("k")
+    _ = simulate(() => dee.correct(deck, "S-101", "Deck plan"))
+    expect [as_entered, as_corrected].has(job.sheets())
+    expect dee.correct(deck, "S-101", "Deck plan").status() == 200
+    expect job.sheets() == as_corrected
+  })
+}
+
+test "of two corrections and a new sheet that race for a number, just one gets it" {
+  set_time_limit(5m)
+  with_job(job => {
+    replies = simulate(only: [], () => tasks.map_index(3, i => match i {
+      0 => job.dee.correct(deck, "S-200")
+      1 => job.eli.correct(piers, "S-200")
+      else => job.dee.add_sheet("S-200")
+    }))
+
+    expect replies.count(is_taken) == 2
+    winner = replies.find_where(reply => not is_taken(reply)) else panic("there are three")
+    expect replies[winner].status() == [200, 200, 201][winner]
+    expect job.sheets() == match winner {
+      0 => ["S-102 Piers", "S-200 Dek plan"]
+      1 => ["S-110 Dek plan", "S-200 Piers"]
+      else => as_entered + ["S-200 Dee's plan"]
+    }
+  })
+}
+
+test "corrections of different fields that race are both kept" {
+  set_time_limit(5m)
+  with_job(job => {
+    (one, other) = simulate(
+      only: [],
+      () => tasks.all(
+        () => job.dee.correct(deck, number: "S-101"),
+        () => job.eli.correct(deck, title: "Deck plan"),
+      ),
+    )
+
+    expect one.status() == 200 and other.status() == 200 and job.sheets() == as_corrected
+  })
+}
+
+test "a transmittal that races a correction has all of it or none, from the start" {
+  set_time_limit(5m)
+  with_job(job => {
+    (correction, accepted) = simulate(
+      only: [],
+      () => tasks.all(
+        () => job.eli.correct(deck, "S-101", "Deck plan"),
+        () => job.rae.acknowledge(job.dee.issue([deck_a, piers_a], [job.rae.id()]).int_at("id")),
+      ),
+    )
+
+    expect correction.status() == 200 and [as_entered, as_corrected].has(items(accepted))
+    for reply in job.first_package() { expect items(reply) == items(accepted) }
   })
 }

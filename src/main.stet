@@ -57,6 +57,9 @@ claim before access.new_acknowledgments(_) inside db.change { access.take_seat r
 claim before catch_ups.find_needs(_, _, _) inside db.change { access.take_seat returned _ }
 claim before access.new_stops(_) inside db.change { access.take_seat returned _ }
 
+// A sheet is added or corrected under it, so a number that was found free still is.
+claim before access.editable_sheets(_) inside db.change { access.take_seat returned _ }
+
 // Writes rest on who holds which role, so the administrator locks the project to change that.
 claim before access.editable_members(_) inside db.change { access.lock_project returned _ }
 

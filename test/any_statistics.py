@@ -109,6 +109,7 @@ def call_other_routes(server, project, current):
     body = {"subject": "Plans", "revision_ids": current, "recipient_ids": project.people}
     call(drafter, "POST", "/transmittals", body)
     added = call(drafter, "POST", "/sheets", {"number": next(names), "title": "Pier"})["id"]
+    call(drafter, "PATCH", f"/sheets/{sheet['id']}", {"number": next(names), "title": "Deck"})
     revision = call(drafter, "POST", f"/sheets/{added}/revisions", {"label": "A", **FILE})["id"]
     call(checker, "POST", f"/revisions/{revision}/check", {"verdict": "approved"})
 

@@ -72,3 +72,13 @@ with serve(int(os.environ["PORT"])) as server, ThreadPoolExecutor(4) as pool:
     issued = timed(manager, "GET", f"/transmittals/{cover['id']}")
     assert len(issued["items"]) == 150
     assert [person["id"] for person in issued["recipients"]] == ids[1:]
+
+    # Correcting every sheet reverses their order, but not in what has gone out.
+    def correct(at):
+        body = {"number": f"X{SHEETS - at:063}", "title": "📏" * 200}
+        return server.call(drafter, "PATCH", f"{project}/sheets/{sheets[at]}", body)
+
+    timed(drafter, "PATCH", f"/sheets/{sheets[0]}", {"number": "Z" * 64, "title": NAME})
+    corrected = list(pool.map(correct, range(SHEETS)))
+    assert timed(manager, "GET", "/sheets")["items"] == corrected[::-1][:200]
+    assert timed(manager, "GET", f"/transmittals/{transmittal}")["items"] == accepted["items"]

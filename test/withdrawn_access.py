@@ -21,7 +21,9 @@ from register import ADMIN, serve
 
 FILE = {"file_location": "deck.pdf", "file_sha256": "0" * 64}
 EVERY_ROLE = {"manager": True, "drafter": True, "checker": True, "recipient": True}
-TABLES = {"catch-up": "transmittal"}
+TABLES = {"catch-up": "transmittal", "correction": "sheet"}
+METHODS = {"correction": "PATCH"}
+SAVED_ROWS = {"correction": "title = 'Corrected'"}
 
 
 class Scene:
@@ -59,6 +61,7 @@ class Scene:
             "acknowledgment": (f"/inbox/{package}/acknowledgment", {}),
             "stop": ("/distribution/stops", {"recipient_id": self.rae, "sheet_ids": [sheet]}),
             "catch-up": ("/distribution/catch-ups", {"subject": "Rail"}),
+            "correction": (f"/sheets/{sheet}", {"title": "Corrected"}),
         }
 
     def add(self, path, body):
@@ -98,7 +101,7 @@ def send_across(scene, withdraw, method, path, body):
 
 def held_in_its_body(scene, name, withdraw):
     path, body = scene.writes[name]
-    return send_across(scene, withdraw, "POST", scene.path + path, body)
+    return send_across(scene, withdraw, METHODS.get(name, "POST"), scene.path + path, body)
 
 
 def held_behind_another_write(scene, name, withdraw):
@@ -121,7 +124,7 @@ def held_as_it_saves(scene, name, withdraw):
 def race(scene, name, withdraw, ahead):
     """Returns the write's status, and the refusal if the administrator was answered first."""
     path, body = scene.writes[name]
-    write = pool.submit(server.send, scene.token, "POST", scene.path + path, body)
+    write = pool.submit(server.send, scene.token, METHODS.get(name, "POST"), scene.path + path, body)
     database.wait_until_blocking(write, waiters=ahead + 1)
     withdrawal = pool.submit(withdraw, scene)
     has_waited = database.comes_to_block(withdrawal, waiters=ahead + 2)
@@ -142,11 +145,12 @@ with connect() as database, serve(int(os.environ["PORT"])) as server, ThreadPool
         [revoke_token, replace_token, remove_roles],
         [held_in_its_body, held_behind_another_write, held_as_it_saves],
     ):
-        scene, count = Scene(), f"select count(*) from {TABLES.get(name, name)}"
+        scene = Scene()
+        count = f"select count(*) from {TABLES.get(name, name)} where {SAVED_ROWS.get(name, True)}"
         before = int(database.run(count))
         status, refusal = hold(scene, name, withdraw)
         saved = int(database.run(count)) - before
-        accepted = 200 if name in ["acknowledgment", "stop", "catch-up"] else 201
+        accepted = 200 if name in ["acknowledgment", "stop", "catch-up", "correction"] else 201
         if (status, saved) != ((refusal, 0) if refusal else (accepted, 1)):
             wrong.append(f"{name}, {withdraw.__name__}, {hold.__name__}: {status}, saved {saved}")
 
