@@ -13,6 +13,10 @@ It needs Postgres 14 or later, and makes its own tables. Any number of copies ca
 That starts a development database. For your own, set `DATABASE_URL` and run the program by itself.
 It listens on `HOST` and `PORT` (127.0.0.1:8080), and `HOSTS` lists the names that it answers to.
 
+To upgrade from a build that can't correct sheets, stop its copies first, since they would show a
+correction on transmittals that were already issued. They won't start again afterward. The first
+start takes about 3 seconds for 200,000 items in transmittals.
+
 Once it's ready, this takes a drawing from its drafter to its recipient, on a new database:
 
     call() { curl -s -X "$2" "127.0.0.1:8080$3" -H "Authorization: Bearer $1" ${4:+--json "$4"}; echo; }
@@ -93,6 +97,11 @@ with the wrong role gets 403, and someone with none gets 404.
 - **A stop** keeps catch-ups from sending that person that sheet, until a drafter sends it to them by
   `POST /transmittals`. It works while they lack the role, and passes over a sheet that they were
   never sent.
+- **A correction** follows the rules for a new sheet, and frees the old number at once. A field
+  that's left out keeps its value, and a `null` gets 400. It needs no check and isn't a revision, so
+  it makes no line `unsent`. The list of sheets, the distribution, the report and later transmittals
+  have the new number and title. A transmittal that's already issued, with its packages and
+  acknowledgments, keeps the ones that it went out with.
 - **Drawing files** stay in your own store. A revision has its file's location and SHA-256, in
   lower-case hex, so a recipient can tell that they have the right one. The server never fetches it.
 - **A revision's writers** can neither approve nor reject it. They're whoever registered it, which
@@ -136,9 +145,9 @@ was given. That the SQL reads and saves the right ones is only tested.
   person all of theirs and no other. None is empty, or over the limits that the plan was given.
   Finding the `unsent` lines and issuing the plan are only tested. So are who shares a package, their
   order, and that nobody gets a sheet twice.
-- *The lock.* Those reads for a transmittal, a catch-up or a check, and each new revision,
-  acknowledgment, stop or change of roles, follow a call that locks the project, in the same
-  transaction. That the call makes changes take turns is only tested.
+- *The lock.* Those reads for a transmittal, a catch-up or a check, and each new sheet, correction,
+  revision, acknowledgment, stop or change of roles, follow a call that locks the project, in the
+  same transaction. That the call makes changes take turns is only tested.
 
 **Checked as the server runs,** and the request fails with 500 if it isn't so:
 - A sheet's latest approval, as it was read, doesn't contradict the revision's own verdict.
@@ -148,9 +157,11 @@ was given. That the SQL reads and saves the right ones is only tested.
 - What goes out is its sheet's current revision, and no new check is by one of the revision's
   writers. If a program that skips the project's lock approves a revision while the server is
   issuing the last one, the drafter may get a 500 and not a 409. Nothing goes out.
-- *Rule 4.* Sheets, revisions, checks, transmittals and acknowledgments are never changed or deleted,
-  and nothing is added to an issued transmittal. An account keeps its id and its name, and is never
-  deleted.
+- *Rule 4.* Revisions, checks, transmittals and acknowledgments are never changed or deleted, and
+  nothing is added to an issued transmittal. Each item is given its own copy of its sheet's number
+  and title as it's issued. A sheet keeps its id and its project, an account keeps its id and its
+  name, and neither is ever deleted.
+- *Rule 11.* No two sheets of a project have the same number.
 - Only someone who was sent a package has an acknowledgment of it, and only one.
 
 The database doesn't keep acknowledgments in order. Another program that adds one has to lock the
@@ -162,6 +173,8 @@ Locking the row in `project` won't do, since the server's lock on a project is a
 - *Rule 3.* That a revision's writers are all found, and nobody else is refused as one, against a
   plain model in which files come round again. That a database with an older check by a writer
   opens.
+- *Rule 4.* That a transmittal, its package and its acknowledgments read the same after a
+  correction, byte for byte, even if they were saved before sheets could be corrected.
 - *Rule 5.* A recipient's replies are the same, byte for byte, whatever is in other people's
   packages, whoever else was sent theirs or has acknowledged it, and whether or not it's superseded.
   Another project's replies don't depend on this one's packages. Gaps in ids and numbers do show how
@@ -169,13 +182,18 @@ Locking the row in `project` won't do, since the server's lock on a project is a
 - *Rule 7.* Each write, held up in its body, in the queue or as it saves, while its caller loses
   their token or their roles. A transmittal that races the removal of its recipient.
 - That each field of free text keeps what it's sent, or refuses blank text or a NUL by name.
-- The whole report, the distribution, each catch-up and stop, each status and each inbox, against a
-  plain model with two projects, changing roles and small pages.
+- The whole report, the distribution, each catch-up, stop and correction, each transmittal's items,
+  each status and each inbox, against a plain model with two projects, changing roles and small
+  pages.
 - *Rule 8.* Catch-ups that race each other, an approval, a stop or a transmittal, in simulation. All
   but the last are raced on two real copies of the server too.
 - *Rule 9.* That a catch-up goes out whole or not at all, and once if it's retried, through crashes
   and lost replies.
 - *Rule 10.* What ends a stop, and that one changes no transmittal, inbox or line of the report.
+- *Rule 11.* That when corrections and a new sheet race for a number, one gets it and the rest get
+  `number_taken`, in simulation and on two real copies of the server.
+- *Rule 12.* That a correction changes no status, stop or line's state. It saves both fields or
+  neither, through crashes and lost replies.
 - Approvals that race transmittals: in simulation, on two real copies of the server, and against a
   program that skips the lock, at each isolation level.
 - Acknowledgments that race each other, an approval or the report, and one that's held uncommitted
