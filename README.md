@@ -125,29 +125,32 @@ with the wrong role gets 403, and someone with none gets 404.
 
 ## What's proved, and what isn't
 NOTES.md numbers the rules. A proof can't see what SQL does, so each is about the rows that a request
-was given. That the SQL reads and saves the right ones is only tested.
+was given. That the right rows are read and saved is only tested. That includes finding a sheet's
+latest approval, a revision's writers and the `unsent` lines, and keeping revisions and
+acknowledgments in order.
 
 **Proved:**
-- *Rule 1.* Any route saves a transmittal only if each of its revisions was found current, by a read
-  in the same transaction.
-- *Rule 2.* A revision counts as current exactly when it's approved and no later one of its sheet is.
-  An approval makes it current, and supersedes just the earlier ones. A superseded revision stays so,
-  whatever is approved afterward. These suppose that the SQL finds the sheet's latest approval, which
-  is tested, and that no approval is removed, which the database checks.
-- *Rule 3.* Any route saves a check only if the same transaction found that the checker is neither
-  the revision's author nor among those who registered its file on that sheet earlier, and that the
-  revision is neither checked nor superseded. Finding those earlier authors is only tested.
-- *Rule 6.* Given the revisions of a sheet that someone was sent, there's a line just when the one
+- *Rule 1.* No route saves a transmittal unless it found each of the revisions current, in the same
+  transaction.
+- *Rule 2.* A revision is current exactly when it's approved and no later one of its sheet is. An
+  approval makes it current, and supersedes just the earlier ones. A superseded revision stays so,
+  as long as no approval is removed, which the database checks.
+- *Rule 3.* No route saves a check unless it found, in the same transaction, that the checker isn't
+  one of the revision's writers, and that the revision is neither checked nor superseded. Writers go
+  by the sheet and not its number, so a new sheet that takes over a number starts with none.
+- *Rule 6.* For each person and sheet that the report looks at, there's a line just when the revision
   that they last acknowledged is earlier than the current one. It names that acknowledgment, and
-  says truly whether they were sent the replacement, and have acknowledged it. Choosing whom to look
-  at is only tested, so no proof says that nobody is missed.
-- *Rule 8.* Given who needs which sheets, the packages that are planned for a catch-up give each
-  person all of theirs and no other. None is empty, or over the limits that the plan was given.
-  Finding the `unsent` lines and issuing the plan are only tested. So are who shares a package, their
-  order, and that nobody gets a sheet twice.
-- *The lock.* Those reads for a transmittal, a catch-up or a check, and each new sheet, correction,
-  revision, acknowledgment, stop or change of roles, follow a call that locks the project, in the
-  same transaction. That the call makes changes take turns is only tested.
+  says truly whether they were sent the replacement, and have acknowledged it. That the report
+  misses nobody is only tested.
+- *Rule 8.* A catch-up's plan gives each person all the sheets that they were found to need, and no
+  others. No package in it is empty, or over the limits that it was planned for. It's only tested
+  that those are a transmittal's limits, that the plan is what goes out, and that nobody gets a sheet
+  twice. Who shares a package, and the packages' order, are only tested too.
+- *The lock.* A request asks for a project's lock before it decides on a transmittal, a catch-up or a
+  check, and before it saves a sheet, a correction, a revision, an acknowledgment, a stop or a change
+  of roles. It does both in one transaction. It's only tested that this is the right project's lock,
+  and that it makes changes take turns. So what happens when requests arrive at the same moment isn't
+  proved, for any rule.
 
 **Checked as the server runs,** and the request fails with 500 if it isn't so:
 - A sheet's latest approval, as it was read, doesn't contradict the revision's own verdict.
