@@ -87,3 +87,74 @@ Each was seen, and may be deliberate.
    approved. He's `unsent` in the distribution, and not in the report.
 6. **Is it all right that a paged list of sheets can miss one?** S-4 became A-1 between two pages, and
    was on neither, with no sign of that.
+
+## 2027-01-07, at 8823ed2
+A second look at the same code, where the review above didn't go. Its bugs and questions still stand.
+Three more bugs: one needs another program's writes, and two need a very large project. Again, no
+request got a wrong answer from data that the server wrote.
+
+**Tried,** on the built server with Postgres 15, and found right:
+- 41,000 requests from 24 callers at once, on two copies, while tokens and roles changed. For half of
+  the time, database connections were cut twice a second, and writes were retried under their keys.
+  Nothing was lost, sent twice or sent when superseded, and no catch-up sent a line that it shouldn't
+  have. The database's default isolation level, time zone and date style were unusual throughout.
+- A long catch-up whose client hung up, or whose server froze or got SIGTERM, each retried on a second
+  copy. A stranger, and another installation in a second schema, weren't held up by one.
+- A `pg_dump` and restore, an upgrade straight from the first build (3aafb5e), and README.md's example.
+- 24 requests on each of 60 random offices, with up to 400 projects, and 20,000 transmittals in one.
+  Only catch-ups took over 1.5 s, and the longest took 22 s.
+- One server that grew to 3,000 sheets and 200 recipients by HTTP alone, from an empty or tiny database.
+- 200 people acknowledging an 8 MB package at once, and every page of a 200,000-line report.
+- Misspelled and repeated fields, other encodings, odd keys, and a retry under a replaced token.
+
+### Bugs
+**1. If an importer adds revisions newest first, a line stays `unsent` for good, and every catch-up
+sends it again.** Another program adds two revisions to a new sheet `S`, with the right sequences, and
+turns no trigger off:
+
+    insert into revision
+      (project_id, sheet_id, sequence, label, description, file_location, file_sha256, author_id)
+    values (P, S, 2, 'B', '', 'b', repeat('b', 64), DEE), (P, S, 1, 'A', '', 'a', repeat('a', 64), DEE);
+
+The rest is by HTTP. Cho approves A, Dee sends it to Rae, and Rae acknowledges it. Cho approves B, a
+catch-up sends it, and Rae acknowledges that too.
+
+Her line should be `acknowledged`, with the `sent_label` B, and another catch-up should issue nothing
+(rule 8). The server itself calls B current, and the manager's report rightly has no line for her. But
+the distribution says `unsent`, and gives the `sent_label` A beside the id of the transmittal that has
+B. Two more catch-ups each issued her B again, and the line stayed `unsent`. README.md tells other
+programs how to keep acknowledgments in order, and asks nothing of them for revisions.
+
+**2. A catch-up of some 10 million lines gets 500, long before its ten minutes.** Send A of 15,000
+sheets to 1,000 people, approve B of each, and `POST /distribution/catch-ups` with only a subject. It
+should issue 75 transmittals, since README.md limits only each one's size and the time.
+
+Four tries out of four got 500 after about 20 s, with "this needs more CPU time than a request's limit
+of 250 ms: it may have been done, so check before you try again". Nothing went out, and each try held
+the project's lock. Five catch-ups of 200 people each did the whole job in 29 s. With 10 to 12 million
+lines, as with 5,000 sheets and 2,000 people, it failed 9 times of 13. With 8 million or fewer it never
+did. The limit is on CPU time, so those sizes depend on the machine.
+
+**3. The manager's report gets 500 on a sheet with a very long history.** One sheet has 3,000 approved
+revisions, each sent to the same 200 people and acknowledged. One more is approved.
+`GET /superseded-acknowledgments` should give 200 lines. By itself it got 500 five times out of five,
+with "this needs more CPU time than a request's limit of 250 ms: ask for less at a time". With 2,500
+revisions it failed once in four, and with 2,000 or fewer it never did. `?limit=50` works.
+
+### For the owner to decide
+Each was seen, and may be deliberate.
+
+1. **Should there be a way to withdraw an approval?** NOTES.md says "To overturn a verdict, register a
+   new revision". C is approved, and then found to be wrong. Dee registers the same file as D, and Cho
+   rejects it. C stays current, and the next catch-up sends out the file that was just rejected. Only
+   approving another revision ends that.
+2. **Should a revision that's entered late replace a newer one?** Rae holds C. Dee then registers B, to
+   fill in the history, and Cho approves it. C is superseded for good, the report tells the manager that
+   Rae needs B, and a catch-up sends it. NOTES.md says that labels aren't compared, but nothing warns.
+3. **Should a catch-up or a stop refuse a query string?** The list's filter is `?recipient_id=`, but
+   `POST /distribution/catch-ups?recipient_id=RAE` ignores it, and issued to Sam as well, which can't be
+   undone. A stop ignores `?sheet_id=` too, and so stops every sheet. In the body, either name gets 400.
+4. **Should a stop for an account that doesn't exist be refused?** It gets 200 with `{"stopped": 0}`, as
+   a repeated stop does. A catch-up checks its recipients.
+5. **Should rule 3 cover a later revision of the same file?** Dee registers a file as A, and Eli
+   registers the same one as B. Eli then approves A, with 201, and that file is current.
