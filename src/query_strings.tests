@@ -1,0 +1,41 @@
+// A catch-up and a stop take their choices in the body. One that's put in the query string, as the
+// list's filters are, mustn't be passed over, since they would then act on every line.
+import json
+import keys
+import server/scenarios { Reply }
+import ./helpers { add_team, test_keys, with_server }
+import ./trial { lines }
+
+with scenarios
+with Keys, keys.KeyChecks = test_keys()
+
+fn expect_refused(reply: Reply) {
+  expect reply.status() == 400 and reply.text_at("error").contains("choices go in the body")
+}
+
+test "a catch-up or a stop with a filter in its query is refused, and works with it in the body" {
+  with_server(() => {
+    team = add_team()
+    (dee, rae) = (team.drafter, team.rae.id())
+    sheets = ["S-101", "S-102"].map(number => dee.add_sheet(number).int_at("id"))
+    a = sheets.map(sheet => team.release(sheet, "A"))
+    expect dee.issue(a, [rae, team.sam.id()]).status() == 201
+    b = sheets.map(sheet => team.release(sheet, "B"))
+
+    for query in ["recipient_id={rae}", "recipient_ids={rae}", "x="] {
+      expect_refused(dee.post("/distribution/catch-ups?{query}", `{"subject":"Revised"}`))
+    }
+
+    expect dee.get("/transmittals").int_at("items.size") == 1
+    only_rae = json.object().put("recipient_id", rae).finish()
+    expect_refused(dee.post("/distribution/stops?sheet_id={sheets[0]}", only_rae))
+    expect lines(dee, "state=unsent").size == 4
+
+    reply = dee.catch_up([rae])
+    expect reply.int_at("transmittals.size") == 1
+    issued = dee.get("/transmittals/{reply.int_at("transmittals.0.id")}")
+    expect issued.int_at("items.size") == 2
+    for i, id in b { expect issued.int_at("items.{i}.revision_id") == id }
+    expect issued.int_at("recipients.size") == 1 and issued.int_at("recipients.0.id") == rae
+  })
+}
