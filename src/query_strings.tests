@@ -4,7 +4,7 @@ import json
 import keys
 import server/scenarios { Reply }
 import ./helpers { add_team, test_keys, with_server }
-import ./trial { lines }
+import ./trial { lines, opening_lines, with_trial }
 
 with scenarios
 with Keys, keys.KeyChecks = test_keys()
@@ -37,5 +37,45 @@ test "a catch-up or a stop with a filter in its query is refused, and works with
     expect issued.int_at("items.size") == 2
     for i, id in b { expect issued.int_at("items.{i}.revision_id") == id }
     expect issued.int_at("recipients.size") == 1 and issued.int_at("recipients.0.id") == rae
+  })
+}
+
+// A name may be empty, as in "?=3", or have no value, as in "?dry_run".
+type Parameter = (Text, Text?) where not it.0.is_empty() or it.1 is not none
+type Parameters = List<Parameter> where 1 <= it.size <= 4
+
+// The query is refused before the body is judged, since a choice may be missing from it.
+test "no query, whatever it says, lets a catch-up or a stop save anything" (
+  parameters: Parameters,
+  has_whole_body: Bool,
+) {
+  query = parameters
+    .map(((name, value)) => match value {
+      some(text) => "{name.percent_encode()}={text.percent_encode()}"
+      none => name.percent_encode()
+    })
+    .join("&")
+
+  with_trial(job => {
+    dee = job.team.drafter
+    for (route, body) in [
+      ("catch-ups", json.object().put("subject", "Revised").finish()),
+      ("stops", json.object().put("recipient_id", job.tom.id()).finish()),
+    ] {
+      sent: Str = if has_whole_body { body } else { `{}` }
+      expect_refused(dee.post("/distribution/{route}?{query}", sent))
+    }
+
+    expect lines(dee) == opening_lines
+    expect dee.get("/transmittals").int_at("items.size") == 2
+  })
+}
+
+test "a bare question mark has no parameter, and other writes still pass over theirs" {
+  with_trial(job => {
+    dee = job.team.drafter
+    expect dee.post("/distribution/stops?", `{"recipient_id":3}`).int_at("stopped") == 2
+    expect job.issued(dee.post("/distribution/catch-ups?", `{"subject":"Revised"}`)).size == 2
+    expect dee.post("/sheets?x=1", `{"number":"S-4","title":"Rail"}`).status() == 201
   })
 }
