@@ -97,6 +97,8 @@ with the wrong role gets 403, and someone with none gets 404.
 - **A stop** keeps catch-ups from sending that person that sheet, until a drafter sends it to them by
   `POST /transmittals`. It works while they lack the role, and passes over a sheet that they were
   never sent.
+- **A catch-up's or a stop's choices** go in the body. With any query parameter, such as the list's
+  `?recipient_id=`, it gets 400 and saves nothing.
 - **A correction** follows the rules for a new sheet, and frees the old number at once. A field
   that's left out keeps its value, and a `null` gets 400. It needs no check and isn't a revision, so
   it makes no line `unsent`. The list of sheets, the distribution, the report and later transmittals

@@ -6,7 +6,7 @@ import server/row_ids { Id }
 import server/verbs { Verbs }
 import ./access { Drafter, Identity, Office, Transmittals }
 import ./distribution
-import ./fields { Name, RecipientIds, Remark, SheetIds }
+import ./fields { Name, NoQuery, RecipientIds, Remark, SheetIds }
 import ./packing { Need }
 import ./sheets
 import ./transmittals { Cover, NewTransmittal }
@@ -34,6 +34,7 @@ NewCatchUp is Json { null_is_none = false }
 fn catch_up(
   drafter: Drafter,
   edit tx: Tx,
+  _query: NoQuery,
   new: NewCatchUp,
 ) -> http.Noted<db.NoNote, List<Id<Transmittals>>> {
   office = drafter.office

@@ -1,8 +1,25 @@
 // The limits on what callers send. A request that breaks one gets a 400 that names the field.
+import error
+import server/http
 import server/owned
 
 // Reads a list's `after` and `limit` from the query string.
 pub type Paging = owned.Wanted<200>
+
+// For a write that acts on everything unless its body says otherwise, and so mustn't pass over a
+// choice that was put in the query string. Take it before the body, which may lack that choice.
+pub type NoQuery {}
+
+pub NoQuery is http.Input {
+  source = :query
+  fn read(request: http.Request, _name: Str) -> NoQuery {
+    if request.target().cut('?').1 is some(query) and not query.is_empty() {
+      fail error.bad_request("This takes no query parameters. Its choices go in the body.")
+    }
+
+    NoQuery {}
+  }
+}
 
 // Postgres can't store a NUL, and its refusal names no field. So all free text starts from this.
 type FreeText = Text where not it.has(0), "can't have a NUL (U+0000)"

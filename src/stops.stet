@@ -5,7 +5,7 @@ import server/http
 import server/verbs { Verbs }
 import ./access { Drafter, Identity }
 import ./distribution
-import ./fields { SheetIds }
+import ./fields { NoQuery, SheetIds }
 import ./sheets
 
 pub fn add_routes(edit router: http.Router<Identity>) {
@@ -18,7 +18,7 @@ NewStop is Json { null_is_none = false }
 
 data Stopped is Json { stopped: Int }
 
-fn stop(drafter: Drafter, edit tx: Tx, new: NewStop) -> Stopped {
+fn stop(drafter: Drafter, edit tx: Tx, _query: NoQuery, new: NewStop) -> Stopped {
   var chosen =
     distribution.last_sent(drafter.office, [new.recipient_id]).where("state <> 'stopped'")
   if new.sheet_ids is some(ids) {
