@@ -24,6 +24,9 @@ type Title = deck | piers
 // Counts back from the newest revision or transmittal.
 type Age = Int where 0 <= it <= 2
 
+// A range of revisions' ids.
+type Hundreds = Int where 1 <= it <= 3
+
 type Step =
   | register(Who, Sheet, File?)
   | decide(Who, Age, Bool)
@@ -36,6 +39,7 @@ type Step =
   | leave(Who)
   | release(Sheet)       // Dee registers a revision, and Cho approves it.
   | issue_all(Who, Who)  // Dee sends these two every current revision.
+  | move_ids(Hundreds)   // Later revisions get ids there, as if they'd been imported in any order.
 
 type Steps = List<(Site, Step)> where it.size <= 30
 type PageSize = Int where 1 <= it <= 3
@@ -270,6 +274,9 @@ fn Project.take_step(edit self, step: Step) {
         @issue(@dee, current, Who.all.filter(p => p == one or p == other))
       }
     }
+    :move_ids(hundreds) => expect helpers.database_accepts(
+      "select setval('revision_id_seq', {hundreds} * 100 + count(*)) from revision"
+    )
   }
 }
 
@@ -455,15 +462,19 @@ fn Project.compare_transmittals(self) {
 // ## The tests
 
 // Random steps seldom get this far by themselves. It leaves Bo two packages, with different
-// revisions of one sheet, to acknowledge in either order, and the report with several lines.
+// revisions of one sheet, to acknowledge in either order, and the report with several lines. The
+// later of those revisions has the lower id.
 const opening: List<Step> = [
+  :move_ids(2),
   :release(:plan),
   :release(:section),
   :issue_all(:bo, :cy),
   :acknowledge(:cy, 0),
   :issue_all(:ann, :ann),
   :acknowledge(:ann, 0),
+  :move_ids(1),
   :release(:plan),
+  :move_ids(2),
   :issue_all(:bo, :cy),
 ]
 
