@@ -23,7 +23,8 @@
 7. Once the administrator has been told that a token or a role has ended, nothing more is saved on
    the strength of it, even by a request that was already under way.
 8. A catch-up sends exactly the chosen lines that are `unsent` as it's issued, even if an approval,
-   a stop, a transmittal or another catch-up arrives at the same moment.
+   a stop, a transmittal or another catch-up arrives at the same moment, and in whatever order the
+   revisions were stored.
 9. All of a catch-up's transmittals are issued, or none. Each is an ordinary one, under rules 1 and 4.
 10. A stop changes no transmittal, acknowledgment, inbox or line of the manager's report. It ends
     when that person is sent that sheet by hand, and in no other way.
@@ -33,7 +34,8 @@
     distribution. The sheet keeps its id, revisions, checks and stops.
 
 ## Other rules
-- A sheet's revisions are ordered by when they were registered, and not by their labels.
+- A sheet's revisions are ordered by their `sequence`, and not by their labels or ids. The server
+  gives that as they're registered, and another program gives its own.
 - An approval supersedes every earlier revision of the sheet, even one that's unchecked or rejected.
   An unchecked one can then no longer be checked. A rejection supersedes nothing.
 - A writer gets `own_revision` even if the revision is already checked or superseded.

@@ -188,8 +188,8 @@ Locking the row in `project` won't do, since the server's lock on a project is a
   their token or their roles. A transmittal that races the removal of its recipient.
 - That each field of free text keeps what it's sent, or refuses blank text or a NUL by name.
 - The whole report, the distribution, each catch-up, stop and correction, each transmittal's items,
-  each status and each inbox, against a plain model with two projects, changing roles and small
-  pages.
+  each status and each inbox, against a plain model with two projects, changing roles, small pages
+  and revisions that are stored in any order.
 - *Rule 8.* Catch-ups that race each other, an approval, a stop or a transmittal, in simulation. All
   but the last are raced on two real copies of the server too.
 - *Rule 9.* That a catch-up goes out whole or not at all, and once if it's retried, through crashes

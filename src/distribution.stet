@@ -20,37 +20,28 @@ State is Json
 pub State is Row
 
 // The latest transmittal that sent someone a sheet.
-pub data LastSent is Row {
-  recipient_id: Int,
-  sheet_id: Int,
-  revision_id: Int,
-  transmittal_id: Int,
-  state: State,
-}
+pub data LastSent is Row { recipient_id: Int, sheet_id: Int, transmittal_id: Int, state: State }
 
-// Revisions and transmittals are added under their project's lock, so the latest has the highest
-// id. Only a current revision goes out, and a superseded one is never current again. So someone's
-// latest transmittal of a sheet has the latest revision that they were sent, and no other of theirs
-// can be current.
+// Transmittals are added under their project's lock, so the latest has the highest id. A revision's
+// id says nothing of its order, since another program may store them in any. `is_acknowledged` is
+// about the packages that have the current revision, and is null if they were sent none.
 //
 // The lateral joins work out one person at a time, in order, so that a page can stop once it's
 // full. `people` is a list, since Postgres sorts everyone's lines if it expects only one member.
 pub fn last_sent(office: Office, people: [Int]) -> sql.Rows<LastSent> {
   """
-    select person.id as recipient_id, sent.sheet_id, sent.revision_id, sent.transmittal_id,
+    select person.id as recipient_id, sent.sheet_id, sent.transmittal_id,
       case
         when sent.is_stopped then 'stopped'
-        when sent.revision_id not in (
-          select current_revision_id from {sheets.with_current(office)} sheet
-          where current_revision_id is not null) then 'unsent'
-        when sent.acknowledged_id = sent.revision_id then 'acknowledged'
+        when sent.is_acknowledged is null then 'unsent'
+        when sent.is_acknowledged then 'acknowledged'
         else 'unacknowledged'
       end as state
     from (select id from unnest({people}::bigint[]) given (id) order by id) person
     join lateral (
-      select item.sheet_id, max(item.revision_id) as revision_id,
-        max(delivery.transmittal_id) as transmittal_id,
-        max(item.revision_id) filter (where acknowledgment.id is not null) as acknowledged_id,
+      select item.sheet_id, max(delivery.transmittal_id) as transmittal_id,
+        bool_or(acknowledgment.id is not null) filter (where item.revision_id in (
+          select current_revision_id from {sheets.with_current(office)} sheet)) as is_acknowledged,
         (item.sheet_id, max(delivery.transmittal_id)) in (
           select stop.sheet_id, stop.transmittal_id from {access.stops(office)}
           where stop.recipient_id = person.id) as is_stopped
@@ -127,18 +118,37 @@ pub fn find_current(office: Office, edit tx: Tx, sheet_ids: [Int]) -> Map<Int, C
   Map.of(found, sheet => (sheet.id, sheet))
 }
 
+data SentLabel is Row { transmittal_id: Int, sheet_id: Int, label: Text }
+
+// The lateral joins make each step a lookup by its key.
+fn find_sent_labels(office: Office, edit tx: Tx, page: [LastSent]) -> Map<(Int, Int), Text> {
+  (transmittal_ids, sheet_ids) =
+    (page.map(sent => sent.transmittal_id), page.map(sent => sent.sheet_id))
+  found = tx.all<SentLabel>("""
+    select sent.transmittal_id, sent.sheet_id, revision.label
+    from unnest({transmittal_ids}::bigint[], {sheet_ids}::bigint[]) sent (transmittal_id, sheet_id)
+    join lateral (
+      select revision_id from {access.items(office)}
+      where item.transmittal_id = sent.transmittal_id and item.sheet_id = sent.sheet_id limit 1
+    ) item on true
+    join lateral (
+      select label from {access.revisions(office)} where revision.id = item.revision_id limit 1
+    ) revision on true
+    """)
+  Map.of(found, sent => ((sent.transmittal_id, sent.sheet_id), sent.label))
+}
+
 fn describe(office: Office, edit tx: Tx, page: [LastSent]) -> List<Line> {
   current = find_current(office, edit tx, page.map(sent => sent.sheet_id))
-  (recipient_ids, revision_ids) =
-    (page.map(sent => sent.recipient_id), page.map(sent => sent.revision_id))
+  recipient_ids = page.map(sent => sent.recipient_id)
   people = tx.all<Named>(
     "select id, name from {access.member_names(office)} person where id = any({recipient_ids})"
   )
-  labels = tx.all<Named>(
-    "select id, label as name from {access.revisions(office)} where id = any({revision_ids})"
-  )
+  labels = find_sent_labels(office, edit tx, page)
   page.map(sent => {
     sheet = current.get(sent.sheet_id) else panic("a sheet that was sent has a current revision")
+    sent_label =
+      labels.get((sent.transmittal_id, sent.sheet_id)) else panic("that transmittal has the sheet")
     Line {
       recipient_id: sent.recipient_id,
       recipient_name: name_of(sent.recipient_id, people),
@@ -147,7 +157,7 @@ fn describe(office: Office, edit tx: Tx, page: [LastSent]) -> List<Line> {
       current_revision_id: sheet.current_revision_id,
       current_label: sheet.current_label,
       transmittal_id: sent.transmittal_id,
-      sent_label: name_of(sent.revision_id, labels),
+      sent_label,
       state: sent.state,
     }
   })
