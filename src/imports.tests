@@ -95,3 +95,39 @@ test "one that an older build sent twice isn't sent a third time" {
     }
   })
 }
+
+// ## An importer's own search path
+
+// Issues A to Rae, naming each table with its schema.
+fn import_transmittal(first: Sql) {
+  with db.Pool = db.new_pool(), db.Db = test_db.of_scene() {
+    db.transaction(tx => {
+      tx.execute(db.unchecked(first))
+      tx.execute(db.unchecked("""
+        with cover as (
+            insert into public.transmittal
+              (project_id, number, subject, note, item_count, recipient_count, issued_by)
+            values (1, 1, 'Plans', '', 1, 1, 1)),
+          items as (insert into public.item values (1, 1, 1, {a}))
+        insert into public.delivery values (1, 1, 3)
+        """))
+    })
+  }
+}
+
+const staging_table: Sql = """
+  create temp table sheet on commit drop as
+  select 1::bigint as id, 1::bigint as project_id, 'X-9' as number, 'Staged' as title
+  """
+const empty_path: Sql = "set local search_path = ''"
+
+test "an imported item has its sheet's number and title, on a new database or an upgraded one" {
+  steps = database.Migrations.steps
+  with_job(steps[..each(steps.size, old_steps)], [imported], job => {
+    expect job.cho.decide(a, "approved").status() == 201
+    import_transmittal(if each(true, false) { staging_table } else { empty_path })
+    package = job.rae.get("/inbox/1")
+    expect package.text_at("items.0.sheet_number") == "S-101"
+    expect package.text_at("items.0.sheet_title") == "Deck plan"
+  })
+}
