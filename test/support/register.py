@@ -11,8 +11,11 @@ ADMIN = secrets.token_hex(16)
 
 
 @contextlib.contextmanager
-def serve(port):
+def serve(port, schema=None):
     settings = dict(os.environ, PORT=str(port), ADMIN_TOKEN=ADMIN)
+    if schema:
+        separator = "&" if "?" in settings["DATABASE_URL"] else "?"
+        settings["DATABASE_URL"] += f"{separator}schema={schema}"
     with open(f"server-{port}.log", "w") as log:
         process = subprocess.Popen([os.environ["PROGRAM"]], env=settings, stderr=log)
     try:
