@@ -15,7 +15,8 @@
    one's status. Any other checker can check it.
 4. An issued transmittal never changes, so an acknowledgment always shows the exact set that was
    accepted. It keeps the sheet numbers and titles that it was issued with, and their order, however
-   those sheets are corrected later.
+   those sheets are corrected later. An item goes out under its sheet's own number and title,
+   whichever program issues it.
 5. Recipients see and acknowledge only their own packages, and nobody sees a project that they
    aren't in.
 6. The manager's report has everyone who last acknowledged a revision that's now superseded, and

@@ -180,6 +180,8 @@ Locking the row in `project` won't do, since the server's lock on a project is a
   opens.
 - *Rule 4.* That a transmittal, its package and its acknowledgments read the same after a
   correction, byte for byte, even if they were saved before sheets could be corrected.
+- That the database copies those names, and accepts and refuses the same writes, for a program whose
+  search path is empty or has tables of the same names, with the register in `public` or elsewhere.
 - *Rule 5.* A recipient's replies are the same, byte for byte, whatever is in other people's
   packages, whoever else was sent theirs or has acknowledged it, and whether or not it's superseded.
   Another project's replies don't depend on this one's packages. Gaps in ids and numbers do show how

@@ -276,5 +276,17 @@ pub Migrations is db.Schema {
       "new.id = old.id and new.project_id = old.project_id",
     ).ignorable(),
     db_rules.drop("sheet_is_final").block_rollback(),
+
+    // A trigger looks for its tables on the writer's search path, unless it has its own. That has to
+    // name pg_temp, which otherwise comes first. The library does the same for its rules.
+    db.step(
+      "pin_copy_sheet_names_path",
+      """
+        do $$ begin
+          execute format('alter function copy_sheet_names() set search_path = %s, pg_temp',
+            (select relnamespace::regnamespace from pg_class where oid = 'sheet'::regclass));
+        end $$
+        """,
+    ).ignorable(),
   ]
 }
