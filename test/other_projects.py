@@ -4,13 +4,13 @@ import contextlib
 import os
 import sys
 import time
-from concurrent.futures import ThreadPoolExecutor
+from concurrent.futures import ThreadPoolExecutor, TimeoutError
 
 sys.path.insert(0, os.path.join(os.path.dirname(__file__), "support"))
 from database import connect
 from register import ADMIN, serve
+from scene import EVERY_ROLE, FILE, METHODS, Scene
 
-FILE = {"file_location": "deck.pdf", "file_sha256": "0" * 64}
 CROWD = 30  # more than the server has connections
 
 
@@ -99,6 +99,66 @@ def revocation_waits_for_the_catch_up():
         assert server.send(job.drafter, "POST", f"{job.path}/sheets", sheet)[0] == 401
 
 
+def revocation_gives_up():
+    """This takes as long as a request may."""
+    scene = Scene(server)
+    revocation = (ADMIN, "DELETE", f"/admin/accounts/{scene.eve}/token")
+    with catch_up_under_way(scene.path, scene.token, scene.rae) as catch_up:
+        calls = start_waiting([revocation] * 2)
+        assert [call.result()[0] for call in calls] == [503, 503]
+
+    assert catch_up.result()[0] == 200
+    assert server.send(scene.token, "GET", "/projects")[0] == 200
+    assert server.send(*revocation)[0] == 204
+    assert server.send(scene.token, "GET", "/projects")[0] == 401
+
+
+def all_writes(scene):
+    """Every write that has to wait for Eve's catch-up."""
+    token = f"/admin/accounts/{scene.eve}/token"
+    return {
+        **{
+            name: (scene.token, METHODS.get(name, "POST"), scene.path + path, body)
+            for name, (path, body) in reversed(scene.writes.items())
+        },
+        "roles": (ADMIN, "PUT", f"/admin{scene.path}/members/{scene.eve}", EVERY_ROLE),
+        "new token": (ADMIN, "POST", token),
+        "revocation": (ADMIN, "DELETE", token),
+    }
+
+
+def is_held_up(name, crowd):
+    """With that many of one write waiting, Eve makes every write in another project."""
+    busy = Scene(server)
+    quiet = Scene(server, (busy.eve, busy.token))
+    elsewhere = [write for each, write in all_writes(quiet).items() if each in quiet.writes]
+    elsewhere.append(all_writes(quiet)["roles"])
+    with catch_up_under_way(busy.path, busy.token, busy.rae):
+        calls = start_waiting([all_writes(busy)[name]] * crowd)
+        try:
+            for scene in [quiet, busy]:
+                assert promptly(busy.token, "GET", f"{scene.path}/sheets") == 200
+            for write in elsewhere:
+                assert promptly(*write) in [200, 201, 204], write
+
+            # Nor can a stranger tell that the project is there, by being kept waiting.
+            assert promptly(quiet.drafter, "POST", f"{busy.path}/sheets", {}) == 404
+            assert promptly(ADMIN, "DELETE", f"/admin/accounts/{quiet.rae}/token") == 204
+            is_late = False
+        except TimeoutError:
+            is_late = True
+
+    assert all(call.result()[0] < 500 for call in calls), name
+    return is_late
+
+
+def no_waiting_write_holds_up_another_project():
+    crowds = [(name, CROWD) for name in all_writes(Scene(server))]
+    crowds.append(("acknowledgment", 700))  # more than the server runs at once
+    late = [crowd for crowd in crowds if is_held_up(*crowd)]
+    assert not late, f"{len(late)} of {len(crowds)} held up another project: {late}"
+
+
 with (
     connect() as database,
     serve(int(os.environ["PORT"])) as server,
@@ -106,3 +166,5 @@ with (
 ):
     drafter_and_recipients_carry_on()
     revocation_waits_for_the_catch_up()
+    no_waiting_write_holds_up_another_project()
+    revocation_gives_up()

@@ -18,54 +18,11 @@ from concurrent.futures import ThreadPoolExecutor
 sys.path.insert(0, os.path.join(os.path.dirname(__file__), "support"))
 from database import connect
 from register import ADMIN, serve
+from scene import METHODS, Scene
 
-FILE = {"file_location": "deck.pdf", "file_sha256": "0" * 64}
-EVERY_ROLE = {"manager": True, "drafter": True, "checker": True, "recipient": True}
+# A write adds to the table of its name, unless this gives another.
 TABLES = {"catch-up": "transmittal", "correction": "sheet"}
-METHODS = {"correction": "PATCH"}
 SAVED_ROWS = {"correction": "title = 'Corrected'"}
-
-
-class Scene:
-    """A new project in which Eve may make every write."""
-
-    def __init__(self):
-        self.path = server.add_project("Bridge")
-        _, self.drafter = server.add_member(self.path, "Dee", "drafter")
-        self.rae, _ = server.add_member(self.path, "Rae", "recipient")
-        self.eve, self.token = server.add_member(self.path, "Eve", "recipient")
-        server.call(ADMIN, "PUT", f"/admin{self.path}/members/{self.eve}", EVERY_ROLE)
-
-        sheet = self.add("/sheets", {"number": "S-1", "title": "Deck"})
-        a, b = (self.add(f"/sheets/{sheet}/revisions", {"label": each, **FILE}) for each in "AB")
-        server.call(self.token, "POST", f"{self.path}/revisions/{a}/check", {"verdict": "approved"})
-        cover = {"subject": "Deck", "revision_ids": [a], "recipient_ids": [self.rae, self.eve]}
-        package = self.add("/transmittals", cover)
-
-        # Rae lacks B of another sheet.
-        other = self.add("/sheets", {"number": "S-9", "title": "Rail"})
-        for label in "AB":
-            revision = self.add(f"/sheets/{other}/revisions", {"label": label, **FILE})
-            check = f"{self.path}/revisions/{revision}/check"
-            server.call(self.token, "POST", check, {"verdict": "approved"})
-            if label == "A":
-                only_rae = {"revision_ids": [revision], "recipient_ids": [self.rae]}
-                self.add("/transmittals", {**cover, **only_rae})
-
-        # Each is under the table that it adds to, unless TABLES gives that.
-        self.writes = {
-            "sheet": ("/sheets", {"number": "S-2", "title": "Pier"}),
-            "revision": (f"/sheets/{sheet}/revisions", {"label": "C", **FILE}),
-            "revision_check": (f"/revisions/{b}/check", {"verdict": "approved"}),
-            "transmittal": ("/transmittals", cover),
-            "acknowledgment": (f"/inbox/{package}/acknowledgment", {}),
-            "stop": ("/distribution/stops", {"recipient_id": self.rae, "sheet_ids": [sheet]}),
-            "catch-up": ("/distribution/catch-ups", {"subject": "Rail"}),
-            "correction": (f"/sheets/{sheet}", {"title": "Corrected"}),
-        }
-
-    def add(self, path, body):
-        return server.call(self.drafter, "POST", self.path + path, body)["id"]
 
 
 # Each of these returns the status that a later request gets.
@@ -141,11 +98,11 @@ def race(scene, name, withdraw, ahead):
 with connect() as database, serve(int(os.environ["PORT"])) as server, ThreadPoolExecutor() as pool:
     wrong = []
     for name, withdraw, hold in itertools.product(
-        Scene().writes,
+        Scene(server).writes,
         [revoke_token, replace_token, remove_roles],
         [held_in_its_body, held_behind_another_write, held_as_it_saves],
     ):
-        scene = Scene()
+        scene = Scene(server)
         count = f"select count(*) from {TABLES.get(name, name)} where {SAVED_ROWS.get(name, True)}"
         before = int(database.run(count))
         status, refusal = hold(scene, name, withdraw)
@@ -159,7 +116,7 @@ with connect() as database, serve(int(os.environ["PORT"])) as server, ThreadPool
         ["/projects", "{}/sheets", "{}/inbox", "{}/superseded-acknowledgments", "{}/distribution"],
         [revoke_token, replace_token],
     ):
-        scene = Scene()
+        scene = Scene(server)
         status, refusal = send_across(scene, withdraw, "GET", path.format(scene.path), {})
         if status != refusal:
             wrong.append(f"GET {path}, {withdraw.__name__}: {status}")
