@@ -70,6 +70,7 @@
   means everyone, or every sheet.
 - A filter with no value, such as `?state=`, filters nothing.
 - Gaps in transmittal numbers and in ids may show how many packages others were sent.
+- While a revocation waits for someone's write, their token still works in their other projects.
 - Members are trusted not to flood the service, so nothing limits what they store or how fast they
   ask.
 - Another program that skips the project's lock may cause a 500, so long as nothing goes out.

@@ -188,6 +188,8 @@ Locking the row in `project` won't do, since the server's lock on a project is a
   many there are, and timing isn't compared.
 - *Rule 7.* Each write, held up in its body, in the queue or as it saves, while its caller loses
   their token or their roles. A transmittal that races the removal of its recipient.
+- That a catch-up holds up no other project, even for its own drafter, while 30 of any one write are
+  waiting for it, or 700 acknowledgments. That a revocation which gives up leaves the token working.
 - That each field of free text keeps what it's sent, or refuses blank text or a NUL by name.
 - The whole report, the distribution, each catch-up, stop and correction, each transmittal's items,
   each status and each inbox, against a plain model with two projects, changing roles, small pages
@@ -226,7 +228,13 @@ With 200,000 lines in the distribution, on four cores that Postgres shared:
 | A catch-up where 200 people each need a different 50 of 1,000 sheets | 1.3 s | 10 s |
 | A catch-up where they each need a different 999 | 12 s | |
 
-A catch-up has ten minutes to finish. The project's other writes wait for it, and give up after their
-usual 30 seconds.
+A catch-up has ten minutes to finish. The project's other writes wait for it, and get 503 after their
+usual 30 seconds. So does revoking or replacing its drafter's token, or changing a role in that
+project. **After a 503 the token or the role still works,** so try again until you get a 2xx.
+
+Other projects don't wait. However many writes are waiting, a project's members hold two of a copy's
+database connections, and the administrator one for each project or token that they're changing. A
+copy has 14 for those, unless you raise `SQL_POOL` from 16, so seven busy projects at once can still
+use them up. It holds up to 4,096 requests at a time.
 
 Most of the scripts in test/ need `psql`, and are skipped without it.

@@ -57,12 +57,20 @@ fn find_account(take hash: [u8; 32]) -> auth.LookupResult<Identity> {
 
 // A request can wait a long time after it's signed in, for its body or for its turn. So its
 // transaction checks the token again. In a change, the token then can't end before the commit.
+//
+// The lock is shared, so someone's writes in different projects don't wait for each other. It's on
+// a row, since Postgres would queue a shared advisory lock behind a revocation that's waiting.
 fn hold_token(by: SignedIn<Identity>, edit tx: Tx) {
   :account(_, hash) = by.id else fail error.forbidden()
-  tx.lock(by.owner())
-  _ = tx.one<Int>("select id from {Accounts.readable(by.owner())} where token_hash = {hash}")
-    else fail error.new(401, "sign in to do this")
+  holder = Accounts.writable(by.owner()).where("token_hash = {hash}")
+  is_change = tx.one<Bool>("select current_setting('transaction_read_only') = 'off' from {holder}")
+    else fail signed_out()
+  if is_change {
+    _ = tx.one<Int>("select id from {holder} for share") else fail signed_out()
+  }
 }
+
+fn signed_out() -> error.Error { error.new(401, "sign in to do this") }
 
 // Anyone who has an account.
 pub check User { me: auth.Owner }
@@ -199,6 +207,8 @@ pub fn all_accounts(admin: Admin) -> sql.Writable<Accounts, sql.Everyone> {
 }
 
 // Waits for the account's writes that are under way, so none is saved after its token has ended.
+// The update does that for this build's writes, and the lock for an older copy's that's still
+// serving.
 pub fn set_token_hash(admin: Admin, edit tx: Tx, account: Id<Accounts>, hash: [u8; 32]?) {
   tx.lock(http.owner_for(admin, "{account}"))
   tx.must_change("update {all_accounts(admin)} set token_hash = {hash} where id = {account}")
@@ -238,6 +248,15 @@ Members is tables.OfTenant {
 Members is tables.Admits {
   Row = Roles
   member_column = "account_id"
+}
+
+data Joined is Row { account_id: Int }
+
+// Whether a write of theirs would take the project's lock. This is only for choosing its queue.
+pub fn has_joined(account: Int, project: Int) -> Bool {
+  found: sql.Rows<Joined> =
+    Members.whole().any_owner_read("project_id = {project} and account_id = {account}")
+  db.one<Int>("select account_id from {found} member") is not none
 }
 
 pub fn all_projects(admin: Admin) -> sql.Writable<Projects, sql.Everyone> {

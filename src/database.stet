@@ -277,8 +277,8 @@ pub Migrations is db.Schema {
     ).ignorable(),
     db_rules.drop("sheet_is_final").block_rollback(),
 
-    // A trigger looks for its tables on the writer's search path, unless it has its own. That has to
-    // name pg_temp, which otherwise comes first. The library does the same for its rules.
+    // A trigger looks for its tables on the writer's search path, unless it has its own. That has
+    // to name pg_temp, which otherwise comes first. The library does the same for its rules.
     db.step(
       "pin_copy_sheet_names_path",
       """

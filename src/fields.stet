@@ -3,6 +3,8 @@ import error
 import server/http
 import server/owned
 
+pub const max_body = 65_536
+
 // Reads a list's `after` and `limit` from the query string.
 pub type Paging = owned.Wanted<200>
 

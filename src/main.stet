@@ -16,7 +16,9 @@ import ./catch_ups
 import ./checks
 import ./database
 import ./distribution
+import ./fields
 import ./projects
+import ./queues
 import ./report
 import ./revisions
 import ./sheets
@@ -91,7 +93,12 @@ fn main() {
     fail config.invalid("ADMIN_TOKEN", "it's under 16 bytes, so it could be guessed")
   }
 
-  http_config = http.Config { max_body: 65_536, staff_role: access.admin_rank }
+  // A queued write counts as running, and one project's people could fill the usual 512 places.
+  http_config = http.Config {
+    max_body: fields.max_body,
+    staff_role: access.admin_rank,
+    max_running: 4096,
+  }
 
   // Check the settings first, since a migration can't be undone.
   http_config.validate(host)
@@ -113,6 +120,7 @@ fn main() {
         request => access.sign_in(request, admin_token),
         http.json_errors,
         add_routes,
+        order: queues.QueueWrites {},
       )
     }
   })

@@ -154,7 +154,7 @@ def is_held_up(name, crowd):
 
 def no_waiting_write_holds_up_another_project():
     crowds = [(name, CROWD) for name in all_writes(Scene(server))]
-    crowds.append(("acknowledgment", 700))  # more than the server runs at once
+    crowds.append(("acknowledgment", 700))  # more than a server usually runs at once
     late = [crowd for crowd in crowds if is_held_up(*crowd)]
     assert not late, f"{len(late)} of {len(crowds)} held up another project: {late}"
 
