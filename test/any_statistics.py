@@ -10,7 +10,8 @@ import sys
 
 sys.path.insert(0, os.path.join(os.path.dirname(__file__), "support"))
 from database import connect
-from large import Project, gather_statistics, rows_read, stop_gathering_statistics
+from large import (
+    Project, add_tiny_projects, gather_statistics, rows_read, stop_gathering_statistics)
 from register import serve
 
 PORT, RECIPIENTS = int(os.environ["PORT"]), 5
@@ -39,35 +40,6 @@ def supersede_every_sheet(project, unchecked):
     project.revise_every_sheet()
     for _ in range(unchecked):
         project.revise_every_sheet(is_approved=False)
-
-
-def add_tiny_projects(count):
-    """Each has a row in every table."""
-    database.run(f"""
-        with added as (
-          insert into project (name) select 'Shed' from generate_series(1, {count}) returning id),
-        joined as (
-          insert into member select id, person, true, true, true, true
-          from added, generate_series(1, 2) person),
-        sheets as (
-          insert into sheet (project_id, number, title)
-          select id, 1, 'Plan' from added returning *),
-        revisions as (
-          insert into revision (project_id, sheet_id, sequence, label, description, file_location,
-            file_sha256, author_id)
-          select project_id, id, 1, 'A', '', 'a.pdf', '', 1 from sheets returning *),
-        checks as (
-          insert into revision_check select project_id, id, 'approved', '', 2 from revisions),
-        covers as (
-          insert into transmittal
-            (project_id, number, subject, note, item_count, recipient_count, issued_by)
-          select id, 1, 'Plans', '', 1, 1, 1 from added returning *),
-        items as (
-          insert into item select project_id, covers.id, sheet_id, revisions.id
-          from covers join revisions using (project_id)),
-        sent as (insert into delivery select project_id, id, 2 from covers)
-        insert into acknowledgment (project_id, transmittal_id, recipient_id)
-        select project_id, id, 2 from covers""")
 
 
 def call_distribution_routes(server, project):
@@ -149,7 +121,7 @@ with connect() as database:
     check(projects, "with statistics for other projects only")
     gather_statistics(database)
     check(projects, "with fresh statistics")
-    add_tiny_projects(300)
+    add_tiny_projects(database, 300)
     gather_statistics(database)
     check(projects, "among many tiny projects")
     assert not too_many, "\n".join([f"{len(too_many)} read too many"] + too_many)

@@ -1,5 +1,8 @@
 """Builds large projects, and counts the rows that Postgres reads."""
+import contextlib
 import time
+
+from register import serve
 
 TABLES = """
     account member sheet revision revision_check transmittal item delivery acknowledgment stop"""
@@ -58,6 +61,35 @@ class Project:
             self.database.run(statement)
 
 
+def add_tiny_projects(database, count):
+    """Each has a row in every table, and the accounts 1 and 2 as its members."""
+    database.run(f"""
+        with added as (
+          insert into project (name) select 'Shed' from generate_series(1, {count}) returning id),
+        joined as (
+          insert into member select id, person, true, true, true, true
+          from added, generate_series(1, 2) person),
+        sheets as (
+          insert into sheet (project_id, number, title)
+          select id, 1, 'Plan' from added returning *),
+        revisions as (
+          insert into revision (project_id, sheet_id, sequence, label, description, file_location,
+            file_sha256, author_id)
+          select project_id, id, 1, 'A', '', 'a.pdf', '', 1 from sheets returning *),
+        checks as (
+          insert into revision_check select project_id, id, 'approved', '', 2 from revisions),
+        covers as (
+          insert into transmittal
+            (project_id, number, subject, note, item_count, recipient_count, issued_by)
+          select id, 1, 'Plans', '', 1, 1, 1 from added returning *),
+        items as (
+          insert into item select project_id, covers.id, sheet_id, revisions.id
+          from covers join revisions using (project_id)),
+        sent as (insert into delivery select project_id, id, 2 from covers)
+        insert into acknowledgment (project_id, transmittal_id, recipient_id)
+        select project_id, id, 2 from covers""")
+
+
 def stop_gathering_statistics(database):
     for table in TABLES.split():
         database.run(f"alter table {table} set (autovacuum_enabled = false)")
@@ -85,3 +117,22 @@ def rows_read(database):
     return int(database.run("""
         select (select sum(seq_tup_read) from pg_stat_user_tables)
           + (select sum(idx_tup_read) from pg_stat_user_indexes)"""))
+
+
+def work_done(database):
+    """Adds the pages that were touched, since a search of an index may pass rows uncounted."""
+    return rows_read(database) + int(database.run("""
+        select sum(heap_blks_hit + heap_blks_read + idx_blks_hit + idx_blks_read)
+        from pg_statio_user_tables"""))
+
+
+@contextlib.contextmanager
+def new_office(database, port, schema):
+    """Starts a server on empty tables, which `database` then names."""
+    database.run(f"create schema {schema}; set search_path = {schema}")
+    with serve(port, schema) as server:
+        stop_gathering_statistics(database)
+        first = server.add_project("First")
+        for name in ["Ann", "Bo"]:
+            server.add_member(first, name, "drafter")
+        yield server
