@@ -4,7 +4,6 @@
 The work has to grow with the project's size, and not with its square. This counts the rows that
 Postgres reads, which doesn't depend on the machine.
 """
-import itertools
 import os
 import sys
 
@@ -13,16 +12,15 @@ from database import connect
 from large import (
     Project, add_tiny_projects, gather_statistics, rows_read, stop_gathering_statistics)
 from register import serve
+from routes import call_distribution_routes, call_other_routes
 
 PORT, RECIPIENTS = int(os.environ["PORT"]), 5
-FILE = {"file_location": "deck.pdf", "file_sha256": "0" * 64}
 SHAPES = [
     # name, sheets, issues of each, packages in an issue, and later revisions that are unchecked
     ("whole sets", 1000, 2, 1, 0),
     ("small packages", 1000, 2, 200, 0),
     ("one long history", 1, 150, 1, 500),
 ]
-names = (f"X{n}" for n in itertools.count())
 
 
 def add_projects():
@@ -40,50 +38,6 @@ def supersede_every_sheet(project, unchecked):
     project.revise_every_sheet()
     for _ in range(unchecked):
         project.revise_every_sheet(is_approved=False)
-
-
-def call_distribution_routes(server, project):
-    def call(method, path, body=None):
-        drafter = project.tokens[project.drafter]
-        return server.call(drafter, method, f"{project.path}/distribution{path}", body)
-
-    sheet = call("GET", "")["items"][0]["sheet_id"]
-    for query in ["state=stopped", f"sheet_id={sheet}", f"recipient_id={project.people[-1]}"]:
-        call("GET", f"?{query}")
-    call("POST", "/stops", {"recipient_id": project.people[0], "sheet_ids": [sheet]})
-    call("POST", "/stops", {"recipient_id": project.people[1]})
-    assert call("POST", "/catch-ups", {"subject": "Plans"})["transmittals"]
-
-
-def call_other_routes(server, project, current):
-    def call(token, method, path, body=None):
-        return server.call(token, method, project.path + path, body)
-
-    manager, recipient = project.manager, project.tokens[project.people[0]]
-    drafter, checker = project.tokens[project.drafter], project.tokens[project.checker]
-    sheet = call(manager, "GET", "/sheets")["items"][0]
-    package = call(recipient, "GET", "/inbox")["items"][0]["id"]
-    for path in [
-        "/members",
-        f"/sheets/{sheet['id']}",
-        f"/sheets/{sheet['id']}/revisions",
-        f"/revisions/{sheet['current_revision_id']}",
-        "/pending-revisions",
-        "/transmittals",
-        f"/transmittals/{package}",
-        f"/transmittals/{package}/acknowledgments",
-        "/superseded-acknowledgments",
-    ]:
-        call(manager, "GET", path)
-    call(recipient, "GET", f"/inbox/{package}")
-    call(recipient, "POST", f"/inbox/{package}/acknowledgment")
-
-    body = {"subject": "Plans", "revision_ids": current, "recipient_ids": project.people}
-    call(drafter, "POST", "/transmittals", body)
-    added = call(drafter, "POST", "/sheets", {"number": next(names), "title": "Pier"})["id"]
-    call(drafter, "PATCH", f"/sheets/{sheet['id']}", {"number": next(names), "title": "Deck"})
-    revision = call(drafter, "POST", f"/sheets/{added}/revisions", {"label": "A", **FILE})["id"]
-    call(checker, "POST", f"/revisions/{revision}/check", {"verdict": "approved"})
 
 
 def check(projects, statistics):

@@ -61,7 +61,7 @@ class Project:
             self.database.run(statement)
 
 
-def add_tiny_projects(database, count):
+def add_tiny_projects(database, count, sheets=1):
     """Each has a row in every table, and the accounts 1 and 2 as its members."""
     database.run(f"""
         with added as (
@@ -71,7 +71,7 @@ def add_tiny_projects(database, count):
           from added, generate_series(1, 2) person),
         sheets as (
           insert into sheet (project_id, number, title)
-          select id, 1, 'Plan' from added returning *),
+          select id, n, 'Plan' from added, generate_series(1, {sheets}) n order by id returning *),
         revisions as (
           insert into revision (project_id, sheet_id, sequence, label, description, file_location,
             file_sha256, author_id)
@@ -81,7 +81,7 @@ def add_tiny_projects(database, count):
         covers as (
           insert into transmittal
             (project_id, number, subject, note, item_count, recipient_count, issued_by)
-          select id, 1, 'Plans', '', 1, 1, 1 from added returning *),
+          select id, 1, 'Plans', '', {sheets}, 1, 1 from added returning *),
         items as (
           insert into item select project_id, covers.id, sheet_id, revisions.id
           from covers join revisions using (project_id)),

@@ -1,0 +1,71 @@
+#!/usr/bin/env python3
+"""A project's routes have to take about the same work, whatever other projects there are.
+
+Postgres plans by the projects that it has seen, so this tries offices of several shapes, with
+statistics from before the large projects were added and from after. The work may be three times what
+it is in an office with no other projects.
+"""
+import os
+import sys
+
+sys.path.insert(0, os.path.join(os.path.dirname(__file__), "support"))
+from database import connect
+from large import Project, add_tiny_projects, gather_statistics, new_office, work_done
+from register import serve
+from routes import call_distribution_routes, call_other_routes
+
+PORT, SHEETS = int(os.environ["PORT"]), 1000
+
+# How many small projects there are, and how many sheets each has.
+OFFICES = [(0, 0), (20, 1), (300, 1), (150, 2), (2000, 5), (14_000, 2)]
+
+# How many packages each issue of a large project's sheets is cut into.
+SHAPES = {"whole sets": 1, "small packages": 200}
+
+
+def add_large_project(server, name):
+    project = Project(server, database, name, SHEETS, 5)
+    for _ in range(2):
+        project.revise_every_sheet()
+        project.issue_every_sheet(SHAPES[name], project.people[1:])
+    project.revise_every_sheet()
+    return project
+
+
+def measure(schema, project, statistics, call_routes, *more):
+    before = work_done(database)
+    with serve(PORT, schema) as server:
+        call_routes(server, project, *more)
+    work = work_done(database) - before
+    title = f"{project.name}, {statistics}, {call_routes.__name__}"
+    line = f"{work:11,} rows and pages  {schema}, {title}"
+    print(line)
+    if not 0 < work <= 3 * usual.setdefault(title, work):
+        too_much.append(line)
+
+
+def check(schema, projects, statistics):
+    for project in projects:
+        found = database.run(f"""
+            select id from revision
+            where project_id = {project.id} and sequence = {project.last_approved}
+            order by sheet_id limit {SHEETS}""")
+        current = [int(each) for each in found.split()]
+        measure(schema, project, statistics, call_other_routes, current)
+        project.revise_every_sheet()
+        measure(schema, project, statistics, call_distribution_routes)
+
+
+with connect() as database:
+    usual, too_much = {}, []
+    for count, sheets in OFFICES:
+        schema = f"beside_{count}_of_{sheets}"
+        with new_office(database, PORT, schema) as server:
+            if count:
+                add_tiny_projects(database, count, sheets)
+                gather_statistics(database)
+            projects = [add_large_project(server, name) for name in SHAPES]
+        check(schema, projects, "old statistics")
+        gather_statistics(database)
+        check(schema, projects, "fresh statistics")
+    assert not too_much, "\n".join([f"{len(too_much)} took too much work"] + too_much)
