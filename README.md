@@ -213,6 +213,8 @@ Locking the row in `project` won't do, since the server's lock on a project is a
 - That a project's routes together read at most 100 rows for each of its revisions and items, on
   three shapes of project, whether the statistics are missing, fresh or older than the project. The
   three under /distribution are counted apart, and may read as many again.
+- That a large project's routes take at most three times their usual work beside up to 20,000 small
+  projects, whether the statistics are fresh or older than it.
 
 The report reads all of a project's acknowledgments. With 1,000 sheets that 200 recipients had each
 acknowledged 30 times, a page took about 2 seconds. So did a page about one sheet with 1,000
@@ -224,7 +226,7 @@ With 200,000 lines in the distribution, on four cores that Postgres shared:
 | Request | Took | If each line had been sent 30 times |
 |-|-|-|
 | A page, whether early or late in the list | 0.05 s | 0.15 s |
-| A page whose `state` makes it look at every line | 0.25 s | 3 s |
+| A page whose `state` makes it look at every line | 0.25 s | 3 to 4 s |
 | A catch-up where 200 people each need a different 50 of 1,000 sheets | 1.3 s | 10 s |
 | A catch-up where they each need a different 999 | 12 s | |
 

@@ -106,10 +106,15 @@ fn Seat.account_id(self) -> Int {
 // If Postgres's statistics are older than a project, it expects that to have one row in each table,
 // and reads all of them for every row of a join. A generic plan doesn't look at the project's id.
 // It can't see a page's limit either, and so would often spend a second compiling a quick query.
+//
+// If it has seen only small projects, it still expects just a few rows. So each row that it reads
+// from an index is made costly, and it then looks one up by its whole key, even for a trigger. That
+// would send it to scanning tables, which no request needs.
 fn plan_for_any_project(edit tx: Tx) {
   _ = tx.one<Text>("""
     select set_config('plan_cache_mode', 'force_generic_plan', true)
       || set_config('jit', 'off', true)
+      || set_config('cpu_index_tuple_cost', '10', true) || set_config('enable_seqscan', 'off', true)
     """)
 }
 
@@ -400,7 +405,9 @@ fn described(seat: Seat, chosen: sql.Rows<Items>) -> sql.Rows<Item> {
     select item.revision_id, item.sheet_number, item.sheet_title,
       revision.label, revision.file_location, revision.file_sha256
     from {chosen}
-    join {Revisions.readable(seat.project)} on revision.id = item.revision_id
+    join lateral (
+      select * from {Revisions.readable(seat.project)} where revision.id = item.revision_id limit 1
+    ) revision on true
     """
 }
 

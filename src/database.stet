@@ -288,5 +288,43 @@ pub Migrations is db.Schema {
         end $$
         """,
     ).ignorable(),
+
+    // This is item_is_current, but looks each check up by its key. Postgres could make that rule's
+    // join by reading all of the project's checks, for every item.
+    db_rules.on_insert(
+      "item_is_latest_approved",
+      "item",
+      """
+        new.revision_id = (
+          select revision.id from revision
+          where revision.project_id = new.project_id and revision.sheet_id = new.sheet_id
+            and 'approved' = (
+              select verdict from revision_check
+              where revision_check.project_id = new.project_id
+                and revision_check.revision_id = revision.id)
+          order by revision.sequence desc limit 1)
+        """,
+    ).ignorable(),
+    db_rules.drop("item_is_current").ignorable(),
+
+    // Postgres expects every project to be of average size. If that's a row or so, reading a whole
+    // project looks as cheap as a lookup, even for a foreign key. This has it expect 10,000 rows in
+    // each table, however many projects there are, unless it has seen that none is so large. It
+    // only applies once statistics are gathered, so those that exist are gathered again.
+    db.step(
+      "expect_large_projects",
+      """
+        do $$ declare name regclass; begin
+          foreach name in array array['member', 'sheet', 'revision', 'revision_check',
+            'transmittal', 'item', 'delivery', 'acknowledgment', 'stop']
+          loop
+            execute format('alter table %s alter project_id set (n_distinct = -0.0001)', name);
+            if (select reltuples > 0 from pg_class where oid = name) then
+              execute format('analyze %s (project_id)', name);
+            end if;
+          end loop;
+        end $$
+        """,
+    ).ignorable(),
   ]
 }

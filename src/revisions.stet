@@ -44,12 +44,17 @@ const stored_columns: Sql = """
   """
 
 // This is for finding revisions by id. It may search a sheet's history again for each of them.
+// The lateral joins make each step a lookup by its key, whatever Postgres guesses of the sizes.
 fn stored(office: Office) -> sql.Rows<Stored> {
   """
     select {stored_columns}
     from {access.revisions(office)}
-    join {sheets.with_current(office)} sheet on sheet.id = revision.sheet_id
-    left join {access.checks(office)} on revision_check.revision_id = revision.id
+    join lateral (
+      select * from {sheets.with_current(office)} sheet where sheet.id = revision.sheet_id limit 1
+    ) sheet on true
+    left join lateral (
+      select * from {access.checks(office)} where revision_check.revision_id = revision.id offset 0
+    ) revision_check on true
     """
 }
 
@@ -62,7 +67,9 @@ fn stored_under(office: Office, chosen: sql.Rows<Sheet>) -> sql.Rows<Stored> {
     join lateral (
       select * from {access.revisions(office)} where revision.sheet_id = sheet.id offset 0
     ) revision on true
-    left join {access.checks(office)} on revision_check.revision_id = revision.id
+    left join lateral (
+      select * from {access.checks(office)} where revision_check.revision_id = revision.id offset 0
+    ) revision_check on true
     """
 }
 
@@ -73,8 +80,11 @@ pub fn find_standing(office: Office, edit tx: Tx, revision: Id<Revisions>) -> St
 // Leaves out any that aren't in the project.
 pub fn find_standings(office: Office, edit tx: Tx, ids: [Int]) -> List<Standing> {
   tx.all<Standing>("""
-    select id, sheet_id, author_id, sequence, verdict, current_sequence
-    from {stored(office)} revision where id = any({ids})
+    select revision.id, sheet_id, author_id, sequence, verdict, current_sequence
+    from unnest({ids}::bigint[]) wanted (id)
+    join lateral (
+      select * from {stored(office)} revision where revision.id = wanted.id limit 1
+    ) revision on true
     """)
 }
 

@@ -35,7 +35,9 @@ pub data Sheet is Row {
 
 pub Sheet is Json { writes_null = true }
 
-// Each sheet with its current revision, which is the latest that has been approved.
+// Each sheet with its current revision, which is the latest that has been approved. Its check is
+// found by a subquery, since Postgres may make a join by reading all of the project's for each
+// sheet.
 pub fn with_current(office: Office) -> sql.Rows<Sheet> {
   """
     select sheet.id, sheet.number, sheet.title, latest.id as current_revision_id,
@@ -44,8 +46,8 @@ pub fn with_current(office: Office) -> sql.Rows<Sheet> {
     left join lateral (
       select revision.id, revision.sequence, revision.label
       from {access.revisions(office)}
-      join {access.checks(office)} on revision_check.revision_id = revision.id
-      where revision.sheet_id = sheet.id and revision_check.verdict = 'approved'
+      where revision.sheet_id = sheet.id and 'approved' = (
+        select verdict from {access.checks(office)} where revision_check.revision_id = revision.id)
       order by revision.sequence desc limit 1
     ) latest on true
     """

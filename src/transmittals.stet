@@ -81,8 +81,12 @@ fn save_transmittal(
     """))
   tx.execute("""
     insert into {access.new_items(drafter)} (transmittal_id, sheet_id, revision_id)
-    select {cover.id}, revision.sheet_id, revision.id from {access.revisions(drafter.office)}
-    where revision.id = any({new.revision_ids})
+    select {cover.id}, revision.sheet_id, wanted.id
+    from unnest({new.revision_ids}::bigint[]) wanted (id)
+    join lateral (
+      select revision.sheet_id from {access.revisions(drafter.office)}
+      where revision.id = wanted.id limit 1
+    ) revision on true
     """)
   tx.execute("""
     insert into {access.new_deliveries(drafter)} (transmittal_id, recipient_id)
