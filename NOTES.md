@@ -1,10 +1,7 @@
 # Notes
 
 ## Open questions about the spec
-- A corrected sheet goes by its new number and title in "what's sent out". That's taken to mean
-  transmittals issued afterward, since rule 4 keeps earlier ones as they were. A correction makes no
-  line `unsent`, so nothing tells those who hold the old number. Should anything? For now a drafter
-  sends the sheet again by hand.
+None. The owner has settled those in REVIEWS.md as built, and README.md gives the limits that follow.
 
 ## Rules that must always hold
 1. Only a sheet's current approved revision goes out, even if an approval and a transmittal arrive
@@ -23,9 +20,9 @@
    nobody else, and says truly whether they were sent its replacement.
 7. Once the administrator has been told that a token or a role has ended, nothing more is saved on
    the strength of it, even by a request that was already under way.
-8. A catch-up sends exactly the chosen lines that are `unsent` as it's issued, even if an approval,
-   a stop, a transmittal or another catch-up arrives at the same moment, and in whatever order the
-   revisions were stored.
+8. A catch-up sends exactly the lines that its drafter chose and that are `unsent` as it's issued,
+   even if an approval, a stop, a transmittal or another catch-up arrives at the same moment, and in
+   whatever order the revisions were stored.
 9. All of a catch-up's transmittals are issued, or none. Each is an ordinary one, under rules 1 and 4.
 10. A stop changes no transmittal, acknowledgment, inbox or line of the manager's report. It ends
     when that person is sent that sheet by hand, and in no other way.
@@ -41,13 +38,9 @@
   An unchecked one can then no longer be checked. A rejection supersedes nothing.
 - A writer gets `own_revision` even if the revision is already checked or superseded.
 - A check that's already recorded stands, even one that rule 3 would now refuse.
-- A revision is checked once. To overturn a verdict, register a new revision.
+- A revision is checked once. To overturn a rejection, register a new revision.
 - Revisions and checks can't be edited or deleted, and an account can't be renamed or deleted. A
   sheet can't be deleted, and only its number and title can be corrected.
-- Nothing records who corrected a sheet, or when. Its earlier numbers and titles are only kept in the
-  transmittals that went out with them.
-- The list of sheets is paged by number, so one that's renumbered between two pages may be on both,
-  or on neither.
 - A transmittal that names any revision that isn't current, or anyone who isn't one of the project's
   recipients, is refused whole.
 - A package is acknowledged whole, and can be even after its revisions are superseded. Acknowledging
@@ -55,7 +48,6 @@
 - A recipient isn't shown who else was sent a package, or any revision's status.
 - Someone whose roles are taken away loses their access, even to packages that they were sent. They
   stay in the project's history, its list of members and the manager's report.
-- Someone who was sent a sheet and never acknowledged any revision of it isn't in that report.
 - What a recipient "last acknowledged" goes by the time of their first acknowledgment of each
   package, even out of order. Someone who acknowledges revision B, and then an older package with
   revision A, is reported as holding A, and as having acknowledged the replacement too. The line

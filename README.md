@@ -125,6 +125,21 @@ with the wrong role gets 403, and someone with none gets 404.
   `number_taken`, `label_taken`, `already_checked`, `superseded` and `not_current` (409); and
   `unknown_revision`, `unknown_sheet` and `not_a_recipient` (422).
 
+## What it doesn't do
+- **A correction tells nobody,** needs no check and leaves no record. Only later transmittals have the
+  new number and title, and the old ones are kept only in those that went out with them. To tell
+  holders of a new number, send the sheet again with a note.
+- **Writers go by the sheet, not its number,** so a new sheet that takes over a number starts with
+  none. Registering a file later makes nobody a writer of an earlier revision.
+- **An approval can't be withdrawn.** Only approving a later revision ends it.
+- **Labels aren't compared,** so an old revision that's entered late and approved becomes current.
+- **Someone who never acknowledged a sheet** is in the distribution, and not in the report.
+- **A sheet that's renumbered between two pages** of the list may be missed, or be on both.
+- **A stop for someone who was sent nothing,** or doesn't exist, gets `{"stopped": 0}`.
+- **A catch-up of some 10 million lines may get 500,** and so may a report on a sheet with thousands
+  of issued revisions. Ask for fewer people or lines at a time, by `recipient_ids`, `sheet_ids` or the
+  report's `?limit=`.
+
 ## What's proved, and what isn't
 NOTES.md numbers the rules. A proof can't see what SQL does, so each is about the rows that a request
 was given. That the right rows are read and saved is only tested. That includes finding a sheet's
@@ -196,6 +211,7 @@ Locking the row in `project` won't do, since the server's lock on a project is a
   and revisions that are stored in any order.
 - *Rule 8.* Catch-ups that race each other, an approval, a stop or a transmittal, in simulation. All
   but the last are raced on two real copies of the server too.
+- That a catch-up or a stop with any query string is refused, and saves nothing.
 - *Rule 9.* That a catch-up goes out whole or not at all, and once if it's retried, through crashes
   and lost replies.
 - *Rule 10.* What ends a stop, and that one changes no transmittal, inbox or line of the report.
