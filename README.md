@@ -114,7 +114,8 @@ with the wrong role gets 403, and someone with none gets 404.
   A-Z, 0-9, `-`, `.` and `_`. A number is unique in its project, and a label in its sheet.
 - **Limits.** A transmittal has up to 1,000 revisions and 200 recipients. A catch-up's or a stop's
   list has 1 to 1,000 different sheets, or 1 to 200 recipients. A label has up to 16 characters, a
-  sheet number 64, a name, title or subject 200, and other text 2,000.
+  sheet number 64, a name, title or subject 200, and other text 2,000. A request's address and headers
+  have up to 32 KiB together, or it gets 414 or 431.
 - **Text** is kept as sent. A name, title, subject or file location is refused if it has nothing but
   white space, U+200B, U+200C, U+200D, U+2060 and U+FEFF. Any text with a NUL (U+0000) is refused.
   Either way, the 400 names the `field`.

@@ -42,20 +42,25 @@ test "a catch-up or a stop with a filter in its query is refused, and works with
 
 // A name may be empty, as in "?=3", or have no value, as in "?dry_run".
 type Parameter = (Text, Text?) where not it.0.is_empty() or it.1 is not none
-type Parameters = List<Parameter> where 1 <= it.size <= 4
+
+fn query_of(parameters: [Parameter]) -> Text {
+  parameters
+    .map(((name, value)) => match value {
+      some(text) => "{name.percent_encode()}={text.percent_encode()}"
+      none => name.percent_encode()
+    })
+    .join("&")
+}
+
+// This leaves room for the rest of the 32 KiB that a request's address and headers may have.
+type Parameters = List<Parameter> where 1 <= it.size <= 4 and query_of(it).size <= 32_000
 
 // The query is refused before the body is judged, since a choice may be missing from it.
 test "no query, whatever it says, lets a catch-up or a stop save anything" (
   parameters: Parameters,
   has_whole_body: Bool,
 ) {
-  query = parameters
-    .map(((name, value)) => match value {
-      some(text) => "{name.percent_encode()}={text.percent_encode()}"
-      none => name.percent_encode()
-    })
-    .join("&")
-
+  query = query_of(parameters)
   with_trial(job => {
     dee = job.team.drafter
     for (route, body) in [
@@ -68,6 +73,19 @@ test "no query, whatever it says, lets a catch-up or a stop save anything" (
 
     expect lines(dee) == opening_lines
     expect dee.get("/transmittals").int_at("items.size") == 2
+  })
+}
+
+test "a query that's too long for any route is refused as that, and saves nothing" {
+  with_trial(job => {
+    dee = job.team.drafter
+    for (size, status) in [(32_650, 431), (40_000, 414)] {
+      query = "x".repeat(size)
+      expect dee.post("/distribution/catch-ups?{query}", `{"subject":"Plans"}`).status() == status
+      expect dee.post("/distribution/stops?{query}", `{"recipient_id":3}`).status() == status
+    }
+
+    expect lines(dee) == opening_lines
   })
 }
 
