@@ -26,7 +26,8 @@ const imported: Sql = """
   insert into sheet (project_id, number, title) values (1, 'S-101', 'Deck plan');
   insert into revision
     (project_id, sheet_id, sequence, label, description, file_location, file_sha256, author_id)
-  values (1, 1, 2, 'B', '', 'b.pdf', repeat('b', 64), 1), (1, 1, 1, 'A', '', 'a.pdf', repeat('a', 64), 1)
+  values (1, 1, 2, 'B', '', 'b.pdf', repeat('b', 64), 1),
+    (1, 1, 1, 'A', '', 'a.pdf', repeat('a', 64), 1)
   """
 
 // The migrations of the last build that misread imports.

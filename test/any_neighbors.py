@@ -2,8 +2,8 @@
 """A project's routes have to take about the same work, whatever other projects there are.
 
 Postgres plans by the projects that it has seen, so this tries offices of several shapes, with
-statistics from before the large projects were added and from after. The work may be three times what
-it is in an office with no other projects.
+statistics from before the large projects were added and from after. The work may be three times
+what it is in an office with no other projects.
 """
 import os
 import sys

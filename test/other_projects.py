@@ -71,7 +71,8 @@ def drafter_and_recipients_carry_on():
     second = Job((first.dee, first.drafter), 0)
     sheets = f"{second.path}/sheets"
     with catch_up_under_way(first.path, first.drafter, first.rae) as catch_up:
-        assert promptly(second.drafter, "PATCH", f"{sheets}/{second.sheet}", {"title": "Pier"}) == 200
+        correction = {"title": "Pier"}
+        assert promptly(second.drafter, "PATCH", f"{sheets}/{second.sheet}", correction) == 200
         assert promptly(second.recipient, "POST", second.acknowledgment) == 200
         requests = [(token, "POST", first.acknowledgment) for token in first.others.values()]
         calls = start_waiting(requests)
@@ -93,7 +94,7 @@ def revocation_waits_for_the_catch_up():
         database.wait_until_blocking(revocation, waiters=2)
 
     assert revocation.result()[0] == 204
-    assert server.call(first.checker, "GET", f"{first.path}/transmittals")["items"][0]["number"] == 2
+    assert len(server.call(first.checker, "GET", f"{first.path}/transmittals")["items"]) == 2
     for job in [first, second]:
         sheet = {"number": "S-2", "title": "Rail"}
         assert server.send(job.drafter, "POST", f"{job.path}/sheets", sheet)[0] == 401

@@ -7,7 +7,7 @@ METHODS = {"correction": "PATCH"}
 
 
 class Scene:
-    """A new project in which Eve may make every write. `eve` is her id and token, if she has them."""
+    """A new project in which Eve may make every write. `eve` may give her id and token."""
 
     def __init__(self, server, eve=None):
         self.server = server
