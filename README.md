@@ -182,12 +182,16 @@ acknowledgments in order.
   nothing is added to an issued transmittal. Each item is given its own copy of its sheet's number
   and title as it's issued. A sheet keeps its id and its project, an account keeps its id and its
   name, and neither is ever deleted.
-- *Rule 11.* No two sheets of a project have the same number.
+- *Rule 10.* No two sheets of a project have the same number.
 - Only someone who was sent a package has an acknowledgment of it, and only one.
 
 The database doesn't keep acknowledgments in order. Another program that adds one has to lock the
 recipient's row in `member` first, `for update`, or the report may take the wrong one for the last.
 Locking the row in `project` won't do, since the server's lock on a project is an advisory one.
+
+A sheet's revisions are ordered by their `sequence`, which another program has to give. It has to let
+the database choose each transmittal's `id`, since the latest is the one with the highest. Otherwise
+a line may show an earlier `sent_label`, and sending the sheet by hand may not end a stop.
 
 **Only tested:**
 - Sign-in, and each mix of roles on each of a project's routes.
@@ -213,12 +217,12 @@ Locking the row in `project` won't do, since the server's lock on a project is a
 - *Rule 8.* Catch-ups that race each other, an approval, a stop or a transmittal, in simulation. All
   but the last are raced on two real copies of the server too.
 - That a catch-up or a stop with any query string is refused, and saves nothing.
-- *Rule 9.* That a catch-up goes out whole or not at all, and once if it's retried, through crashes
+- *Rule 8.* That a catch-up goes out whole or not at all, and once if it's retried, through crashes
   and lost replies.
-- *Rule 10.* What ends a stop, and that one changes no transmittal, inbox or line of the report.
-- *Rule 11.* That when corrections and a new sheet race for a number, one gets it and the rest get
+- *Rule 9.* What ends a stop, and that one changes no transmittal, inbox or line of the report.
+- *Rule 10.* That when corrections and a new sheet race for a number, one gets it and the rest get
   `number_taken`, in simulation and on two real copies of the server.
-- *Rule 12.* That a correction changes no status, stop or line's state. It saves both fields or
+- *Rule 11.* That a correction changes no status, stop or line's state. It saves both fields or
   neither, through crashes and lost replies.
 - Approvals that race transmittals: in simulation, on two real copies of the server, and against a
   program that skips the lock, at each isolation level.
