@@ -6,13 +6,11 @@ statistics from before the large projects were added and from after. The work ma
 what it is in an office with no other projects.
 """
 import os
-import sys
 
-sys.path.insert(0, os.path.join(os.path.dirname(__file__), "support"))
-from database import connect
-from large import Project, add_tiny_projects, gather_statistics, new_office, work_done
-from register import serve
-from routes import call_distribution_routes, call_other_routes
+from support.database import connect
+from support.large import Project, add_tiny_projects, gather_statistics, new_office, work_done
+from support.register import serve
+from support.routes import call_distribution_routes, call_other_routes
 
 PORT, SHEETS = int(os.environ["PORT"]), 1000
 

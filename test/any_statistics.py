@@ -5,14 +5,12 @@ The work has to grow with the project's size, and not with its square. This coun
 Postgres reads, which doesn't depend on the machine.
 """
 import os
-import sys
 
-sys.path.insert(0, os.path.join(os.path.dirname(__file__), "support"))
-from database import connect
-from large import (
+from support.database import connect
+from support.large import (
     Project, add_tiny_projects, gather_statistics, rows_read, stop_gathering_statistics)
-from register import serve
-from routes import call_distribution_routes, call_other_routes
+from support.register import serve
+from support.routes import call_distribution_routes, call_other_routes
 
 PORT, RECIPIENTS = int(os.environ["PORT"]), 5
 SHAPES = [

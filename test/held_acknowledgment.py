@@ -5,12 +5,10 @@ The report takes the highest id for the last acknowledgment, which is only right
 a lower one can be saved after it.
 """
 import os
-import sys
 from concurrent.futures import ThreadPoolExecutor
 
-sys.path.insert(0, os.path.join(os.path.dirname(__file__), "support"))
-from database import connect
-from register import serve
+from support.database import connect
+from support.register import serve
 
 NOT_AVAILABLE = "55P03"
 

@@ -1,13 +1,11 @@
 #!/usr/bin/env python3
 """Runs and times large catch-ups."""
 import os
-import sys
 import time
 
-sys.path.insert(0, os.path.join(os.path.dirname(__file__), "support"))
-from database import connect
-from large import Project
-from register import serve
+from support.database import connect
+from support.large import Project
+from support.register import serve
 
 LONGEST = {"subject": "📐" * 200, "note": "📐" * 2000}
 

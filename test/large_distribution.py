@@ -5,13 +5,11 @@ It counts the rows that Postgres reads, which doesn't depend on the machine. Set
 longer history.
 """
 import os
-import sys
 import time
 
-sys.path.insert(0, os.path.join(os.path.dirname(__file__), "support"))
-from database import connect
-from large import Project, gather_statistics, rows_read, stop_gathering_statistics
-from register import serve
+from support.database import connect
+from support.large import Project, gather_statistics, rows_read, stop_gathering_statistics
+from support.register import serve
 
 SHEETS, PEOPLE, ISSUES = 1000, 200, int(os.environ.get("ISSUES", 1))
 PORT = int(os.environ["PORT"])

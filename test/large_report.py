@@ -5,13 +5,11 @@ It counts the rows that Postgres reads, which doesn't depend on the machine. The
 loose, and is for a slowdown that reads no more rows. Set ISSUES to measure a longer history.
 """
 import os
-import sys
 import time
 
-sys.path.insert(0, os.path.join(os.path.dirname(__file__), "support"))
-from database import connect
-from large import Project, gather_statistics, rows_read, stop_gathering_statistics
-from register import serve
+from support.database import connect
+from support.large import Project, gather_statistics, rows_read, stop_gathering_statistics
+from support.register import serve
 
 SHEETS, PAGE, ISSUES = 1000, 200, int(os.environ.get("ISSUES", 5))
 MOST_SECONDS = 20

@@ -1,12 +1,10 @@
 #!/usr/bin/env python3
 """Sends the largest transmittal that the limits allow, with the longest text in every field."""
 import os
-import sys
 import time
 from concurrent.futures import ThreadPoolExecutor
 
-sys.path.insert(0, os.path.join(os.path.dirname(__file__), "support"))
-from register import serve
+from support.register import serve
 
 SHEETS, RECIPIENTS = 1000, 200
 NAME, LONG = "📐" * 200, "📐" * 2000

@@ -2,14 +2,12 @@
 """Holds one project's catch-up under way, and expects other projects to answer as usual."""
 import contextlib
 import os
-import sys
 import time
 from concurrent.futures import ThreadPoolExecutor, TimeoutError
 
-sys.path.insert(0, os.path.join(os.path.dirname(__file__), "support"))
-from database import connect
-from register import ADMIN, serve
-from scene import EVERY_ROLE, FILE, METHODS, Scene
+from support.database import connect
+from support.register import ADMIN, serve
+from support.scene import EVERY_ROLE, FILE, METHODS, Scene
 
 CROWD = 30  # more than the server has connections
 

@@ -6,12 +6,10 @@ holds one side at a chosen point, so it runs the same way every time.
 """
 import itertools
 import os
-import sys
 from concurrent.futures import ThreadPoolExecutor
 
-sys.path.insert(0, os.path.join(os.path.dirname(__file__), "support"))
-from database import connect
-from register import serve
+from support.database import connect
+from support.register import serve
 
 BROKEN_RULE, CONFLICT = "23R01", "40001"
 LEVELS = ["read committed", "repeatable read", "serializable"]

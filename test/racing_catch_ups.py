@@ -1,12 +1,10 @@
 #!/usr/bin/env python3
 """Races catch-ups on two copies of the server against each other, an approval and a stop."""
 import os
-import sys
 from concurrent.futures import ThreadPoolExecutor
 from datetime import datetime
 
-sys.path.insert(0, os.path.join(os.path.dirname(__file__), "support"))
-from register import serve
+from support.register import serve
 
 port = int(os.environ["PORT"])
 with serve(port) as one, serve(port + 1) as other, ThreadPoolExecutor(4) as pool:

@@ -1,11 +1,9 @@
 #!/usr/bin/env python3
 """Races two corrections and a new sheet for one number, on two copies of the server."""
 import os
-import sys
 from concurrent.futures import ThreadPoolExecutor
 
-sys.path.insert(0, os.path.join(os.path.dirname(__file__), "support"))
-from register import serve
+from support.register import serve
 
 port = int(os.environ["PORT"])
 with serve(port) as one, serve(port + 1) as other, ThreadPoolExecutor(3) as pool:

@@ -4,12 +4,10 @@
 The transmittal has to come first or be refused. It mustn't be issued after the removal is answered.
 """
 import os
-import sys
 from concurrent.futures import ThreadPoolExecutor
 
-sys.path.insert(0, os.path.join(os.path.dirname(__file__), "support"))
-from database import connect
-from register import ADMIN, serve
+from support.database import connect
+from support.register import ADMIN, serve
 
 with connect() as lock, serve(int(os.environ["PORT"])) as server, ThreadPoolExecutor() as pool:
     project = server.add_project("Bridge")

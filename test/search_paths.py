@@ -6,11 +6,9 @@ the register is.
 """
 import itertools
 import os
-import sys
 
-sys.path.insert(0, os.path.join(os.path.dirname(__file__), "support"))
-from database import OK, connect
-from register import serve
+from support.database import OK, connect
+from support.register import serve
 
 BROKEN_RULE = "23R01"
 

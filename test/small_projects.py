@@ -5,13 +5,11 @@ Each may take three times the work that it does with none. That's counted in the
 Postgres reads, which doesn't depend on the machine.
 """
 import os
-import sys
 import time
 
-sys.path.insert(0, os.path.join(os.path.dirname(__file__), "support"))
-from database import connect
-from large import Project, add_tiny_projects, gather_statistics, new_office, work_done
-from register import serve
+from support.database import connect
+from support.large import Project, add_tiny_projects, gather_statistics, new_office, work_done
+from support.register import serve
 
 PORT = int(os.environ["PORT"])
 

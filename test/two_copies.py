@@ -1,12 +1,10 @@
 #!/usr/bin/env python3
 """Races approvals on one copy of the server against transmittals on another."""
 import os
-import sys
 from concurrent.futures import ThreadPoolExecutor
 from datetime import datetime
 
-sys.path.insert(0, os.path.join(os.path.dirname(__file__), "support"))
-from register import serve
+from support.register import serve
 
 port = int(os.environ["PORT"])
 with serve(port) as one, serve(port + 1) as other, ThreadPoolExecutor(5) as pool:

@@ -11,14 +11,12 @@ import http.client
 import itertools
 import json
 import os
-import sys
 import time
 from concurrent.futures import ThreadPoolExecutor
 
-sys.path.insert(0, os.path.join(os.path.dirname(__file__), "support"))
-from database import connect
-from register import ADMIN, serve
-from scene import METHODS, Scene
+from support.database import connect
+from support.register import ADMIN, serve
+from support.scene import METHODS, Scene
 
 # A write adds to the table of its name, unless this gives another.
 TABLES = {"catch-up": "transmittal", "correction": "sheet"}

@@ -2,7 +2,7 @@
 import contextlib
 import time
 
-from register import serve
+from .register import serve
 
 TABLES = """
     account member sheet revision revision_check transmittal item delivery acknowledgment stop"""

@@ -1,5 +1,5 @@
 """Has a valid request for each of a project's writes."""
-from register import ADMIN
+from .register import ADMIN
 
 FILE = {"file_location": "deck.pdf", "file_sha256": "0" * 64}
 EVERY_ROLE = {"manager": True, "drafter": True, "checker": True, "recipient": True}
