@@ -9,37 +9,21 @@ from concurrent.futures import ThreadPoolExecutor
 
 from support.database import connect
 from support.register import serve
+from support.team import Team
 
 NOT_AVAILABLE = "55P03"
 
 port = int(os.environ["PORT"])
 with connect() as lock, serve(port) as one, serve(port + 1) as other, ThreadPoolExecutor() as pool:
-    project = one.add_project("Bridge")
-    _, manager = one.add_member(project, "Max", "manager")
-    _, drafter = one.add_member(project, "Dee", "drafter")
-    _, checker = one.add_member(project, "Cho", "checker")
-    rae, recipient = one.add_member(project, "Rae", "recipient")
-    sheet = one.call(drafter, "POST", f"{project}/sheets", {"number": "S-1", "title": "Deck"})["id"]
-
-    def register(label):
-        body = {"label": label, "file_location": f"{label}.pdf", "file_sha256": "0" * 64}
-        return one.call(drafter, "POST", f"{project}/sheets/{sheet}/revisions", body)["id"]
-
-    def approve(revision):
-        path = f"{project}/revisions/{revision}/check"
-        other.call(checker, "POST", path, {"verdict": "approved"})
+    team = Team(one)
+    rae, rae_elsewhere = team.rae, team.rae.through(other)
+    sheet = team.drafter.add_sheet("S-1")
 
     def send(label):
-        revision = register(label)
-        approve(revision)
-        body = {"subject": label, "revision_ids": [revision], "recipient_ids": [rae]}
-        return one.call(drafter, "POST", f"{project}/transmittals", body)["id"]
-
-    def acknowledge(server, package):
-        server.call(recipient, "POST", f"{project}/inbox/{package}/acknowledgment")
+        return team.drafter.issue([team.release(sheet, label)], [rae])
 
     def report():
-        lines = other.call(manager, "GET", f"{project}/superseded-acknowledgments")["items"]
+        lines = team.manager.through(other).get("/superseded-acknowledgments")["items"]
         return [(line["label"], line["replacement_label"]) for line in lines]
 
     def overtake(package, call):
@@ -47,7 +31,7 @@ with connect() as lock, serve(port) as one, serve(port + 1) as other, ThreadPool
         before = report()
         lock.run("begin")
         lock.run(f"select from delivery where transmittal_id = {package} for update")
-        first = pool.submit(acknowledge, one, package)
+        first = pool.submit(rae.acknowledge, package)
         lock.wait_until_blocking(first)
         second = pool.submit(call)
         lock.wait_until_blocking(second, waiters=2)
@@ -57,24 +41,25 @@ with connect() as lock, serve(port) as one, serve(port + 1) as other, ThreadPool
         second.result()
 
     a, b, c, d, e = (send(label) for label in "ABCDE")
-    overtake(b, lambda: acknowledge(other, a))
+    overtake(b, lambda: rae_elsewhere.acknowledge(a))
     assert report() == [("A", "E")]
-    overtake(c, lambda: acknowledge(other, d))
+    overtake(c, lambda: rae_elsewhere.acknowledge(d))
     assert report() == [("D", "E")]
 
-    pending = register("F")
-    overtake(e, lambda: approve(pending))
+    pending = team.drafter.register(sheet, "F")
+    overtake(e, lambda: team.checker.through(other).approve(pending))
     assert report() == [("E", "F")]
 
     # Another program that takes the lock in README.md isn't overtaken either.
-    lock_recipient = f"select from member where project_id = 1 and account_id = {rae} for update"
+    lock_recipient = f"""
+        select from member where project_id = {team.id} and account_id = {rae.id} for update"""
     g, h, _ = (send(label) for label in "GHI")
     lock.run("begin")
     lock.run(lock_recipient)
     lock.run(f"""
         insert into acknowledgment (project_id, transmittal_id, recipient_id)
-        values (1, {g}, {rae})""")
-    second = pool.submit(acknowledge, one, h)
+        values ({team.id}, {g}, {rae.id})""")
+    second = pool.submit(rae.acknowledge, h)
     lock.wait_until_blocking(second)
     lock.run("commit")
     second.result()
@@ -84,7 +69,7 @@ with connect() as lock, serve(port) as one, serve(port + 1) as other, ThreadPool
     j = send("J")
     lock.run("begin")
     lock.run(f"select from delivery where transmittal_id = {j} for update")
-    first = pool.submit(acknowledge, one, j)
+    first = pool.submit(rae.acknowledge, j)
     lock.wait_until_blocking(first)
     assert lock.send(f"{lock_recipient} nowait")[0] == NOT_AVAILABLE
     lock.send("rollback")

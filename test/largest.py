@@ -5,41 +5,33 @@ import time
 from concurrent.futures import ThreadPoolExecutor
 
 from support.register import serve
+from support.team import Team, ids_of
 
 SHEETS, RECIPIENTS = 1000, 200
 NAME, LONG = "📐" * 200, "📐" * 2000
 
 with serve(int(os.environ["PORT"])) as server, ThreadPoolExecutor(4) as pool:
-    def timed(token, method, path, body=None):
+    def timed(member, method, path, body=None):
         start = time.monotonic()
-        reply = server.call(token, method, project + path, body)
+        reply = member.call(method, path, body)
         print(f"{time.monotonic() - start:6.2f} s  {method} {path[:60]}")
         return reply
 
-    project = server.add_project(NAME)
-    _, manager = server.add_member(project, NAME, "manager")
-    _, drafter = server.add_member(project, NAME, "drafter")
-    _, checker = server.add_member(project, NAME, "checker")
-    people = [server.add_member(project, NAME, "recipient") for _ in range(RECIPIENTS)]
+    team = Team(server, RECIPIENTS, NAME)
+    manager, drafter, people = team.manager, team.drafter, team.recipients
 
-    def add_sheet(number):
-        body = {"number": f"{number:064}", "title": NAME}
-        return server.call(drafter, "POST", f"{project}/sheets", body)["id"]
-
-    def release(sheet, label):
-        body = {"label": label, "description": LONG, "file_location": LONG, "file_sha256": "f" * 64}
-        revision = server.call(drafter, "POST", f"{project}/sheets/{sheet}/revisions", body)["id"]
-        verdict = {"verdict": "approved", "comment": LONG}
-        server.call(checker, "POST", f"{project}/revisions/{revision}/check", verdict)
+    def release_with_long_text(sheet, label):
+        revision = drafter.register(sheet, label, description=LONG, file_location=LONG)
+        team.checker.approve(revision, comment=LONG)
         return revision
 
-    sheets = list(pool.map(add_sheet, range(SHEETS)))
-    revisions = list(pool.map(lambda sheet: release(sheet, "A" * 16), sheets))
-    ids = [account for account, _ in people]
+    sheets = list(pool.map(lambda number: drafter.add_sheet(f"{number:064}", NAME), range(SHEETS)))
+    revisions = list(pool.map(lambda sheet: release_with_long_text(sheet, "A" * 16), sheets))
+    ids = ids_of(people)
     body = {"subject": NAME, "note": LONG, "revision_ids": revisions, "recipient_ids": ids}
     for field in ["revision_ids", "recipient_ids"]:
         too_many = {**body, field: body[field] + [0]}
-        status, reply = server.send(drafter, "POST", f"{project}/transmittals", too_many)
+        status, reply = drafter.send("POST", "/transmittals", too_many)
         assert (status, reply["field"]) == (400, field), reply
 
     transmittal = timed(drafter, "POST", "/transmittals", body)["id"]
@@ -47,8 +39,8 @@ with serve(int(os.environ["PORT"])) as server, ThreadPoolExecutor(4) as pool:
     assert [item["revision_id"] for item in issued["items"]] == revisions
     assert [person["id"] for person in issued["recipients"]] == ids
 
-    for _, token in [people[0], people[-1]]:
-        accepted = timed(token, "POST", f"/inbox/{transmittal}/acknowledgment")
+    for recipient in [people[0], people[-1]]:
+        accepted = timed(recipient, "POST", f"/inbox/{transmittal}/acknowledgment")
         assert accepted["items"] == issued["items"]
     receipts = timed(manager, "GET", f"/transmittals/{transmittal}/acknowledgments")
     assert sum(person["acknowledged_at"] is not None for person in receipts["recipients"]) == 2
@@ -56,7 +48,7 @@ with serve(int(os.environ["PORT"])) as server, ThreadPoolExecutor(4) as pool:
     assert timed(manager, "GET", "/pending-revisions")["items"] == []
     assert timed(manager, "GET", "/superseded-acknowledgments")["items"] == []
 
-    list(pool.map(lambda sheet: release(sheet, "B"), sheets[:150]))
+    list(pool.map(lambda sheet: release_with_long_text(sheet, "B"), sheets[:150]))
     first = timed(manager, "GET", "/superseded-acknowledgments")
     rest = timed(manager, "GET", f"/superseded-acknowledgments?after={first['next']}")
     lines = [(line["recipient_id"], line["sheet_id"]) for line in first["items"] + rest["items"]]
@@ -74,7 +66,7 @@ with serve(int(os.environ["PORT"])) as server, ThreadPoolExecutor(4) as pool:
     # Correcting every sheet reverses their order, but not in what has gone out.
     def correct(at):
         body = {"number": f"X{SHEETS - at:063}", "title": "📏" * 200}
-        return server.call(drafter, "PATCH", f"{project}/sheets/{sheets[at]}", body)
+        return drafter.call("PATCH", f"/sheets/{sheets[at]}", body)
 
     timed(drafter, "PATCH", f"/sheets/{sheets[0]}", {"number": "Z" * 64, "title": NAME})
     corrected = list(pool.map(correct, range(SHEETS)))

@@ -10,46 +10,35 @@ from concurrent.futures import ThreadPoolExecutor
 
 from support.database import connect
 from support.register import serve
+from support.team import Team
 
 BROKEN_RULE, CONFLICT = "23R01", "40001"
 LEVELS = ["read committed", "repeatable read", "serializable"]
 
 with connect() as other, serve(int(os.environ["PORT"])) as server, ThreadPoolExecutor(1) as pool:
-    project = server.add_project("Bridge")
-    assert project == "/projects/1"
-    dee, drafter = server.add_member(project, "Dee", "drafter")
-    cho, checker = server.add_member(project, "Cho", "checker")
-    rae, _ = server.add_member(project, "Rae", "recipient")
+    team = Team(server)
+    assert team.id == 1
+    dee, cho, rae = team.drafter, team.checker, team.rae
     sheet_numbers = itertools.count(1)
 
-    def approve(revision):
-        path = f"{project}/revisions/{revision}/check"
-        return server.send(checker, "POST", path, {"verdict": "approved"})[0]
-
     def issue(revision):
-        body = {"subject": "Deck", "revision_ids": [revision], "recipient_ids": [rae]}
-        return server.send(drafter, "POST", f"{project}/transmittals", body)[0]
+        return dee.try_to_issue([revision], [rae])[0]
 
     def current_and_pending():
-        body = {"number": f"S-{next(sheet_numbers)}", "title": "Deck"}
-        sheet = server.call(drafter, "POST", f"{project}/sheets", body)["id"]
-        path = f"{project}/sheets/{sheet}/revisions"
-        file = {"file_location": "deck.pdf", "file_sha256": "0" * 64}
-        ids = [server.call(drafter, "POST", path, {"label": each, **file})["id"] for each in "AB"]
-        assert approve(ids[0]) == 201
-        return ids
+        sheet = dee.add_sheet(f"S-{next(sheet_numbers)}")
+        return team.release(sheet, "A"), dee.register(sheet, "B")
 
     def other_approves(revision):
-        other.run(f"insert into revision_check values (1, {revision}, 'approved', '', {cho})")
+        other.run(f"insert into revision_check values (1, {revision}, 'approved', '', {cho.id})")
 
     def other_issues(revision):
         other.run(f"""
             with cover as (
               insert into transmittal
                 (project_id, number, subject, note, item_count, recipient_count, issued_by)
-              select 1, coalesce(max(number), 0) + 1, 'Deck', '', 1, 1, {dee} from transmittal
+              select 1, coalesce(max(number), 0) + 1, 'Deck', '', 1, 1, {dee.id} from transmittal
               returning id),
-            sent as (insert into delivery select 1, id, {rae} from cover)
+            sent as (insert into delivery select 1, id, {rae.id} from cover)
             insert into item select 1, cover.id, sheet_id, revision.id from cover, revision
             where revision.id = {revision}""")
 
@@ -61,7 +50,7 @@ with connect() as other, serve(int(os.environ["PORT"])) as server, ThreadPoolExe
         old, new = current_and_pending()
         other.run(f"begin isolation level {level}")
         other_issues(old)
-        assert approve(new) == 201
+        cho.approve(new)
         state, text = other.send("commit")
         assert state == (BROKEN_RULE if level == "read committed" else CONFLICT), (level, text)
         assert times_sent(old) == 0
@@ -71,16 +60,16 @@ with connect() as other, serve(int(os.environ["PORT"])) as server, ThreadPoolExe
         other.run(f"begin isolation level {level}")
         other_issues(old)
         other.run("set constraints all immediate")
-        approval = pool.submit(approve, new)
+        approval = pool.submit(cho.approve, new)
         other.wait_until_blocking(approval)
         other.run("commit")
-        assert (approval.result(), times_sent(old)) == (201, 1)
+        assert (approval.result()["status"], times_sent(old)) == ("current", 1)
 
         # Its approval commits after the server has found the revision current. The lock on Rae's
         # row holds the server at the last row that it saves.
         old, new = current_and_pending()
         other.run(f"begin isolation level {level}")
-        other.run(f"select from member where account_id = {rae} for update")
+        other.run(f"select from member where account_id = {rae.id} for update")
         transmittal = pool.submit(issue, old)
         other.wait_until_blocking(transmittal)
         other_approves(new)

@@ -4,20 +4,20 @@ import os
 from concurrent.futures import ThreadPoolExecutor
 
 from support.register import serve
+from support.team import Team
 
 port = int(os.environ["PORT"])
 with serve(port) as one, serve(port + 1) as other, ThreadPoolExecutor(3) as pool:
-    project = one.add_project("Bridge")
-    dee, eli, fay = (one.add_member(project, name, "drafter")[1] for name in ["Dee", "Eli", "Fay"])
-    path = f"{project}/sheets"
-    deck, piers = (one.call(dee, "POST", path, {"number": n, "title": n})["id"] for n in "DP")
+    team = Team(one)
+    dee, eli, fay = team.drafter, team.hire("drafter"), team.hire("drafter")
+    deck, piers = (dee.add_sheet(number) for number in "DP")
 
     for turn in range(100):
         body = {"number": f"S-{turn}", "title": f"Plan {turn}"}
         requests = [
-            (one.send, dee, "PATCH", f"{path}/{deck}", body),
-            (other.send, eli, "PATCH", f"{path}/{piers}", body),
-            ([one, other][turn % 2].send, fay, "POST", path, body),
+            (dee.send, "PATCH", f"/sheets/{deck}", body),
+            (eli.through(other).send, "PATCH", f"/sheets/{piers}", body),
+            (fay.through([one, other][turn % 2]).send, "POST", "/sheets", body),
         ]
         racers = [pool.submit(*requests[(turn + at) % 3]) for at in range(3)]
         *losers, (status, winner) = sorted(
@@ -26,6 +26,6 @@ with serve(port) as one, serve(port + 1) as other, ThreadPoolExecutor(3) as pool
             (409, "number_taken")] * 2, losers
         assert status == (200 if winner["id"] in [deck, piers] else 201), winner
 
-        sheets = one.call(dee, "GET", path)["items"]
+        sheets = dee.get("/sheets")["items"]
         for field in body:
             assert [sheet for sheet in sheets if sheet[field] == body[field]] == [winner], sheets

@@ -7,31 +7,22 @@ import os
 from concurrent.futures import ThreadPoolExecutor
 
 from support.database import connect
-from support.register import ADMIN, serve
+from support.register import serve
+from support.team import Team
 
 with connect() as lock, serve(int(os.environ["PORT"])) as server, ThreadPoolExecutor() as pool:
-    project = server.add_project("Bridge")
-    _, drafter = server.add_member(project, "Dee", "drafter")
-    _, checker = server.add_member(project, "Cho", "checker")
-    rae, _ = server.add_member(project, "Rae", "recipient")
-    sheet = server.call(drafter, "POST", f"{project}/sheets", {"number": "S-1", "title": "Deck"})
-    body = {"label": "A", "file_location": "A.pdf", "file_sha256": "0" * 64}
-    revision = server.call(drafter, "POST", f"{project}/sheets/{sheet['id']}/revisions", body)["id"]
-    server.call(checker, "POST", f"{project}/revisions/{revision}/check", {"verdict": "approved"})
+    team = Team(server)
+    revision = team.release(team.drafter.add_sheet("S-1"), "A")
 
     def issue():
-        body = {"subject": "Deck", "revision_ids": [revision], "recipient_ids": [rae]}
-        return server.send(drafter, "POST", f"{project}/transmittals", body)
-
-    def set_roles(roles):
-        server.call(ADMIN, "PUT", f"/admin{project}/members/{rae}", roles)
+        return team.drafter.try_to_issue([revision], [team.rae])
 
     # The transmittal is held once it has found that Rae is a recipient.
     lock.run("begin")
     lock.run("lock table transmittal in share mode")
     transmittal = pool.submit(issue)
     lock.wait_until_blocking(transmittal)
-    removal = pool.submit(set_roles, {})
+    removal = pool.submit(team.rae.set_roles)  # to none
     has_waited = lock.comes_to_block(removal, waiters=2)
     lock.run("commit")
     removal.result()

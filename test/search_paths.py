@@ -9,6 +9,7 @@ import os
 
 from support.database import OK, connect
 from support.register import serve
+from support.team import Team
 
 BROKEN_RULE = "23R01"
 
@@ -38,13 +39,11 @@ def with_an_empty_path(_schema):
 
 
 def check(server, schema, disguise):
-    path = server.add_project("Bridge")
-    project, home = path.split("/")[-1], f'"{schema}"'
-    dee, drafter = server.add_member(path, "Dee", "drafter")
-    cho, _ = server.add_member(path, "Cho", "checker")
-    rae, recipient = server.add_member(path, "Rae", "recipient")
+    team = Team(server)
+    project, home = team.id, f'"{schema}"'
+    dee, cho, rae = team.drafter.id, team.checker.id, team.rae.id
     names = {"number": "S-101", "title": "Deck plan"}
-    sheet = server.call(drafter, "POST", f"{path}/sheets", names)["id"]
+    sheet = team.drafter.add_sheet(**names)
     numbers = itertools.count(1)
     disguise(schema)
 
@@ -74,14 +73,14 @@ def check(server, schema, disguise):
     assert [approve(a, dee), approve(b, dee), approve(a, cho)] == [BROKEN_RULE, BROKEN_RULE, OK]
     assert [issue(b), issue(a, item_count=2), issue(a)] == [BROKEN_RULE, BROKEN_RULE, OK]
 
-    [package] = server.call(recipient, "GET", f"{path}/inbox")["items"]
+    [package] = team.rae.get("/inbox")["items"]
     keys = f"(project_id, transmittal_id, recipient_id) values ({project}, {package['id']}, {rae})"
     other.run(f"insert into {home}.acknowledgment {keys}")
     other.run(f"insert into {home}.stop values ({project}, {rae}, {sheet}, {package['id']}, {dee})")
     other.run(f"update {home}.sheet set title = 'Deck' where id = {sheet}")
     assert other.send(f"update {home}.item set sheet_title = 'Deck'")[0] == BROKEN_RULE
 
-    [item] = server.call(recipient, "GET", f"{path}/inbox/{package['id']}")["items"]
+    [item] = team.rae.get(f"/inbox/{package['id']}")["items"]
     assert {"number": item["sheet_number"], "title": item["sheet_title"]} == names, item
 
 

@@ -25,17 +25,17 @@ SAVED_ROWS = {"correction": "title = 'Corrected'"}
 
 # Each of these returns the status that a later request gets.
 def revoke_token(scene):
-    server.call(ADMIN, "DELETE", f"/admin/accounts/{scene.eve}/token")
+    server.call(ADMIN, "DELETE", f"/admin/accounts/{scene.eve.id}/token")
     return 401
 
 
 def replace_token(scene):
-    server.call(ADMIN, "POST", f"/admin/accounts/{scene.eve}/token")
+    server.call(ADMIN, "POST", f"/admin/accounts/{scene.eve.id}/token")
     return 401
 
 
 def remove_roles(scene):
-    server.call(ADMIN, "PUT", f"/admin{scene.path}/members/{scene.eve}", {})
+    scene.eve.set_roles()
     return 404
 
 
@@ -44,7 +44,7 @@ def send_across(scene, withdraw, method, path, body):
     with contextlib.closing(http.client.HTTPConnection("127.0.0.1", server.port, 60)) as link:
         sent = json.dumps(body).encode()
         link.putrequest(method, path)
-        link.putheader("authorization", f"Bearer {scene.token}")
+        link.putheader("authorization", f"Bearer {scene.eve.token}")
         link.putheader("content-type", "application/json")
         link.putheader("content-length", len(sent))
         link.endheaders(sent[:-1])
@@ -65,7 +65,7 @@ def held_behind_another_write(scene, name, withdraw):
 
     # It's refused for its number, and so saves nothing.
     taken = {"number": "S-1", "title": "Deck"}
-    ahead = pool.submit(server.send, scene.drafter, "POST", f"{scene.path}/sheets", taken)
+    ahead = pool.submit(scene.drafter.send, "POST", "/sheets", taken)
     database.wait_until_blocking(ahead)
     return race(scene, name, withdraw, ahead=1)
 
@@ -79,7 +79,7 @@ def held_as_it_saves(scene, name, withdraw):
 def race(scene, name, withdraw, ahead):
     """Returns the write's status, and the refusal if the administrator was answered first."""
     path, body = scene.writes[name]
-    write = pool.submit(server.send, scene.token, METHODS.get(name, "POST"), scene.path + path, body)
+    write = pool.submit(scene.eve.send, METHODS.get(name, "POST"), path, body)
     database.wait_until_blocking(write, waiters=ahead + 1)
     withdrawal = pool.submit(withdraw, scene)
     has_waited = database.comes_to_block(withdrawal, waiters=ahead + 2)

@@ -1,7 +1,7 @@
 """Calls each of a large project's routes."""
 import itertools
 
-from .scene import FILE
+from .team import FILE
 
 names = (f"X{n}" for n in itertools.count())
 
