@@ -8,8 +8,7 @@ what it is in an office with no other projects.
 import os
 
 from support.database import connect
-from support.large import Project, add_tiny_projects, gather_statistics, new_office, work_done
-from support.register import serve
+from support.large import LargeProject, add_tiny_projects, gather_statistics, new_office
 from support.routes import call_distribution_routes, call_other_routes
 
 PORT, SHEETS = int(os.environ["PORT"]), 1000
@@ -22,48 +21,39 @@ SHAPES = {"whole sets": 1, "small packages": 200}
 
 
 def add_large_project(server, name):
-    project = Project(server, database, name, SHEETS, 5)
+    project = LargeProject(server, database, name, SHEETS, 5)
     for _ in range(2):
         project.revise_every_sheet()
-        project.issue_every_sheet(SHAPES[name], project.people[1:])
+        project.issue_every_sheet(SHAPES[name], project.recipients[1:])
     project.revise_every_sheet()
     return project
 
 
-def measure(schema, project, statistics, call_routes, *more):
-    before = work_done(database)
-    with serve(PORT, schema) as server:
-        call_routes(server, project, *more)
-    work = work_done(database) - before
+def check_work(project, statistics, call_routes, *more):
+    _, cost = project.measure(call_routes, project, *more)
     title = f"{project.name}, {statistics}, {call_routes.__name__}"
-    line = f"{work:11,} rows and pages  {schema}, {title}"
+    line = f"{cost.work:11,} rows and pages  {project.server.schema}, {title}"
     print(line)
-    if not 0 < work <= 3 * usual.setdefault(title, work):
+    if not 0 < cost.work <= 3 * usual.setdefault(title, cost.work):
         too_much.append(line)
 
 
-def check(schema, projects, statistics):
+def check(projects, statistics):
     for project in projects:
-        found = database.run(f"""
-            select id from revision
-            where project_id = {project.id} and sequence = {project.last_approved}
-            order by sheet_id limit {SHEETS}""")
-        current = [int(each) for each in found.split()]
-        measure(schema, project, statistics, call_other_routes, current)
+        check_work(project, statistics, call_other_routes, project.current_revisions())
         project.revise_every_sheet()
-        measure(schema, project, statistics, call_distribution_routes)
+        check_work(project, statistics, call_distribution_routes)
 
 
 with connect() as database:
     usual, too_much = {}, []
     for count, sheets in OFFICES:
-        schema = f"beside_{count}_of_{sheets}"
-        with new_office(database, PORT, schema) as server:
+        with new_office(database, PORT, f"beside_{count}_of_{sheets}") as server:
             if count:
                 add_tiny_projects(database, count, sheets)
                 gather_statistics(database)
             projects = [add_large_project(server, name) for name in SHAPES]
-        check(schema, projects, "old statistics")
+        check(projects, "old statistics")
         gather_statistics(database)
-        check(schema, projects, "fresh statistics")
+        check(projects, "fresh statistics")
     assert not too_much, "\n".join([f"{len(too_much)} took too much work"] + too_much)

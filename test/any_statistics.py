@@ -8,7 +8,7 @@ import os
 
 from support.database import connect
 from support.large import (
-    Project, add_tiny_projects, gather_statistics, rows_read, stop_gathering_statistics)
+    LargeProject, add_tiny_projects, gather_statistics, stop_gathering_statistics)
 from support.register import serve
 from support.routes import call_distribution_routes, call_other_routes
 
@@ -23,11 +23,11 @@ SHAPES = [
 
 def add_projects():
     with serve(PORT) as server:
-        projects = [Project(server, database, *shape[:2], RECIPIENTS) for shape in SHAPES]
+        projects = [LargeProject(server, database, *shape[:2], RECIPIENTS) for shape in SHAPES]
     for project, (_, _, issues, packages, unchecked) in zip(projects, SHAPES):
         for _ in range(issues):
             project.revise_every_sheet()
-            project.issue_every_sheet(packages, project.people[1:])
+            project.issue_every_sheet(packages, project.recipients[1:])
         supersede_every_sheet(project, unchecked)
     return projects
 
@@ -40,26 +40,19 @@ def supersede_every_sheet(project, unchecked):
 
 def check(projects, statistics):
     for project, (*_, unchecked) in zip(projects, SHAPES):
-        current = database.run(f"""
-            select max(id) from revision
-            where project_id = {project.id} and sequence <= {project.last_approved}
-            group by sheet_id order by sheet_id limit {project.sheets}""")
-        measure(project, statistics, call_other_routes, [int(each) for each in current.split()])
+        check_rows(project, statistics, call_other_routes, project.current_revisions())
         supersede_every_sheet(project, unchecked)
-        measure(project, f"{statistics}, distribution", call_distribution_routes)
+        check_rows(project, f"{statistics}, distribution", call_distribution_routes)
 
 
-def measure(project, title, call_routes, *more):
+def check_rows(project, title, call_routes, *more):
     size = int(database.run(f"""
         select (select count(*) from revision where project_id = {project.id})
           + (select count(*) from item where project_id = {project.id})"""))
-    before = rows_read(database)
-    with serve(PORT) as server:
-        call_routes(server, project, *more)
-    rows = rows_read(database) - before
-    line = f"{rows:11,} rows for {size:6,} revisions and items  {project.name}, {title}"
+    _, cost = project.measure(call_routes, project, *more)
+    line = f"{cost.rows:11,} rows for {size:6,} revisions and items  {project.name}, {title}"
     print(line)
-    if not 0 < rows <= 100 * size:
+    if not 0 < cost.rows <= 100 * size:
         too_many.append(line)
 
 

@@ -1,24 +1,34 @@
 """Builds large projects, and counts the rows that Postgres reads."""
 import contextlib
+import dataclasses
 import time
 
 from .register import serve
+from .team import Team, ids_of
 
 TABLES = """
     account member sheet revision revision_check transmittal item delivery acknowledgment stop"""
 
 
-class Project:
+@dataclasses.dataclass
+class Cost:
+    """The counts don't depend on the machine.
+
+    `work` is the rows and the pages that were touched, since a search of an index may pass rows
+    uncounted.
+    """
+
+    seconds: float
+    rows: int
+    work: int
+
+
+class LargeProject(Team):
     """People are added through the server, and the rest straight to the database, for speed."""
 
     def __init__(self, server, database, name, sheets, recipients):
+        super().__init__(server, recipients, name)
         self.database, self.sheets = database, sheets
-        self.name, self.path = name, server.add_project(name)
-        self.id = int(self.path.split("/")[-1])
-        _, self.manager = server.add_member(self.path, "Max", "manager")
-        roles = ["drafter", "checker"] + ["recipient"] * recipients
-        self.tokens = dict(server.add_member(self.path, role, role) for role in roles)
-        self.drafter, self.checker, *self.people = self.tokens
         self.sequence = self.last_approved = self.issues = 0
         self.database.run(f"""
             insert into sheet (project_id, number, title)
@@ -33,10 +43,11 @@ class Project:
               insert into revision (project_id, sheet_id, sequence, label, description,
                 file_location, file_sha256, author_id)
               select project_id, id, {self.sequence}, {self.sequence}, '', 'a.pdf',
-                repeat('0', 64), {self.drafter}
+                repeat('0', 64), {self.drafter.id}
               from sheet where project_id = {self.id} returning id)
             insert into revision_check
-            select {self.id}, id, 'approved', '', {self.checker} from added where {is_approved}""")
+            select {self.id}, id, 'approved', '', {self.checker.id} from added
+            where {is_approved}""")
 
     def issue_every_sheet(self, packages, acknowledged_by):
         self.issues += 1
@@ -46,19 +57,42 @@ class Project:
             "begin",
             f"""insert into transmittal
                   (project_id, number, subject, note, item_count, recipient_count, issued_by)
-                select {self.id}, n, 'Plans', '', {self.sheets // packages}, {len(self.people)},
-                  {self.drafter}
+                select {self.id}, n, 'Plans', '', {self.sheets // packages}, {len(self.recipients)},
+                  {self.drafter.id}
                 from generate_series({first}, {first + packages - 1}) n""",
             f"""insert into item select {self.id}, cover.id, sheet_id, revision.id
                 from {covers} cover join revision using (project_id)
                 where sequence = {self.sequence} and sheet_id % {packages} = number - {first}""",
             f"""insert into delivery
-                select {self.id}, id, unnest(array{self.people}) from {covers} cover""",
+                select {self.id}, id, unnest(array{ids_of(self.recipients)})
+                from {covers} cover""",
             f"""insert into acknowledgment (project_id, transmittal_id, recipient_id)
-                select {self.id}, id, unnest(array{acknowledged_by}) from {covers} cover""",
+                select {self.id}, id, unnest(array{ids_of(acknowledged_by)})
+                from {covers} cover""",
             "commit",
         ]:
             self.database.run(statement)
+
+    def current_revisions(self):
+        """Those of the sheets that it started with, in order of the sheets' ids."""
+        found = self.database.run(f"""
+            select id from revision where project_id = {self.id} and sequence = {self.last_approved}
+            order by sheet_id limit {self.sheets}""")
+        return [int(each) for each in found.split()]
+
+    def measure(self, call, *arguments):
+        """Returns the call's result and its Cost. No server may be running.
+
+        Postgres saves a session's counts when that ends, so this starts one just for the call.
+        """
+        rows_before, pages_before = read_counts(self.database)
+        with serve(self.server.port, self.server.schema):
+            start = time.monotonic()
+            result = call(*arguments)
+            seconds = time.monotonic() - start
+        rows_after, pages_after = read_counts(self.database)
+        rows, pages = rows_after - rows_before, pages_after - pages_before
+        return result, Cost(seconds, rows, rows + pages)
 
 
 def add_tiny_projects(database, count, sheets=1):
@@ -99,8 +133,8 @@ def gather_statistics(database):
     database.run(f"analyze {', '.join(TABLES.split())}")
 
 
-def rows_read(database):
-    """A session's counts are saved when it ends, so this waits for the server's to."""
+def read_counts(database):
+    """Returns the rows read and the pages touched so far, once every other session has ended."""
     others = """
         select count(*) from pg_stat_activity
         where datname = current_database() and backend_type = 'client backend'
@@ -114,16 +148,13 @@ def rows_read(database):
     else:
         time.sleep(1.1)  # This session saves its own at most once a second.
     database.run("select")
-    return int(database.run("""
+    rows = database.run("""
         select (select sum(seq_tup_read) from pg_stat_user_tables)
-          + (select sum(idx_tup_read) from pg_stat_user_indexes)"""))
-
-
-def work_done(database):
-    """Adds the pages that were touched, since a search of an index may pass rows uncounted."""
-    return rows_read(database) + int(database.run("""
+          + (select sum(idx_tup_read) from pg_stat_user_indexes)""")
+    pages = database.run("""
         select sum(heap_blks_hit + heap_blks_read + idx_blks_hit + idx_blks_read)
-        from pg_statio_user_tables"""))
+        from pg_statio_user_tables""")
+    return int(rows), int(pages)
 
 
 @contextlib.contextmanager
@@ -132,7 +163,8 @@ def new_office(database, port, schema):
     database.run(f"create schema {schema}; set search_path = {schema}")
     with serve(port, schema) as server:
         stop_gathering_statistics(database)
-        first = server.add_project("First")
-        for name in ["Ann", "Bo"]:
-            server.add_member(first, name, "drafter")
+        database.run("""
+            insert into account (name) values ('Ann'), ('Bo');
+            insert into project (name) values ('First');
+            insert into member select 1, id, false, true, false, false from account""")
         yield server

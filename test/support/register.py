@@ -23,7 +23,7 @@ def serve(port, schema=None):
         while not is_up(port):
             assert process.poll() is None and time.monotonic() < deadline, open(log.name).read()
             time.sleep(0.05)
-        yield Server(port)
+        yield Server(port, schema)
     finally:
         process.terminate()
         process.wait()
@@ -37,8 +37,8 @@ def is_up(port):
 
 
 class Server:
-    def __init__(self, port):
-        self.port = port
+    def __init__(self, port, schema=None):
+        self.port, self.schema = port, schema
 
     def send(self, token, method, path, body=None, key=None):
         headers = {"content-type": "application/json"}
@@ -58,13 +58,3 @@ class Server:
         status, reply = self.send(token, method, path, body, key)
         assert 200 <= status < 300, (method, path, status, reply)
         return reply
-
-    def add_project(self, name):
-        """Returns the project's path."""
-        return f"/projects/{self.call(ADMIN, 'POST', '/admin/projects', {'name': name})['id']}"
-
-    def add_member(self, project, name, role):
-        """Returns their id and their token."""
-        account = self.call(ADMIN, "POST", "/admin/accounts", {"name": name})["id"]
-        self.call(ADMIN, "PUT", f"/admin{project}/members/{account}", {role: True})
-        return account, self.call(ADMIN, "POST", f"/admin/accounts/{account}/token")["token"]
