@@ -2,7 +2,7 @@ import keys
 import sql
 import server/scenarios { Reply }
 import server/test_db
-import ./helpers { add_member, add_team, set_roles, test_keys, with_server }
+import ./helpers { add_member, set_roles, test_keys, with_team }
 
 with scenarios
 with Keys, keys.KeyChecks = test_keys()
@@ -20,8 +20,7 @@ test "every mix of roles reaches just the routes that README.md gives it" {
   (checker, recipient) = (each(false, true), each(false, true))
   is_in_office = manager or drafter or checker
 
-  with_server(() => {
-    team = add_team()
+  with_team(team => {
     ann = add_member(team.rae.project, "ann", Roles { recipient: true })
     sheet = team.drafter.add_sheet("S-1").int_at("id")
     current = team.release(sheet, "A")

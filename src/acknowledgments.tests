@@ -2,7 +2,7 @@ import keys
 import tasks
 import server/scenarios { wait }
 import ./access { Roles }
-import ./helpers { Team, add_team, database_accepts, set_roles, test_keys, with_server }
+import ./helpers { Team, database_accepts, set_roles, test_keys, with_team }
 
 with scenarios
 with Keys, keys.KeyChecks = test_keys()
@@ -14,8 +14,7 @@ fn send_sheet(team: Team, number: Str, to: [Int]) -> Int {
 }
 
 test "recipients see and acknowledge only their own packages" {
-  with_server(() => {
-    team = add_team()
+  with_team(team => {
     for_both = send_sheet(team, "S-101", [team.rae.id(), team.sam.id()])
     for_rae = send_sheet(team, "S-102", [team.rae.id()])
     expect team.rae.get("/inbox").int_at("items.size") == 2
@@ -27,7 +26,7 @@ test "recipients see and acknowledge only their own packages" {
 
     expect team.rae.acknowledge(for_both).is_time_near("acknowledged_at", 0s)
     seen = team.sam.get("/inbox/{for_both}")
-    expect seen.json_at("acknowledged_at") == "null" and not seen.contains("bridge-rae")
+    expect seen.json_at("acknowledged_at") == "null" and not seen.contains("Rae")
     expect seen.int_at("items.size") == 1 and seen.text_at("items.0.sheet_number") == "S-101"
 
     receipts = team.manager.get("/transmittals/{for_both}/acknowledgments")
@@ -39,9 +38,8 @@ test "recipients see and acknowledge only their own packages" {
   })
 }
 
-test "an acknowledgment keeps its time and its exact set, after a correction and a repeat" {
-  with_server(() => {
-    team = add_team()
+test "an acknowledgment keeps its time and its exact set, after a new revision and a repeat" {
+  with_team(team => {
     id = send_sheet(team, "S-101", [team.rae.id(), team.sam.id()])
     replies = tasks.map_index(2, _ => team.rae.acknowledge(id))
     accepted = replies[0]
@@ -60,8 +58,7 @@ test "an acknowledgment keeps its time and its exact set, after a correction and
 }
 
 test "the database refuses an acknowledgment by someone else, and any change to one" {
-  with_server(() => {
-    team = add_team()
+  with_team(team => {
     _ = send_sheet(team, "S-101", [team.rae.id()])
     expect not database_accepts("insert into acknowledgment values (9, 1, 1, {team.sam.id()})")
     expect database_accepts("insert into acknowledgment values (9, 1, 1, {team.rae.id()})")

@@ -1,43 +1,42 @@
 import keys
 import tasks
-import time
 import server/scenarios
 import ./access { Roles }
-import ./helpers { add_team, set_roles, test_keys }
-import ./trial { Trial, lines, opening_lines, with_trial }
+import ./helpers { add_team, set_roles, test_keys, time_at }
+import ./trial { lines, opening_lines, s1, s1_b, s2, s3, with_trial }
 
 with scenarios
 with Keys, keys.KeyChecks = test_keys()
 
 test "a catch-up sends every unsent line, and people with the same needs share a transmittal" {
-  with_trial(job => {
-    dee = job.team.drafter
+  with_trial(team => {
+    dee = team.drafter
     reply = dee.with_key("k").catch_up()
-    expect job.issued(reply) == ["3: S-1 B to Rae, Tom", "4: S-1 B, S-3 B to Sam"]
+    expect trial.issued(team, reply) == ["3: S-1 B to Rae, Tom", "4: S-1 B, S-3 B to Sam"]
     expect lines(dee) == opening_lines.map(line => line.replace("unsent", "unacknowledged"))
-    report = job.team.manager.get("/superseded-acknowledgments")
+    report = team.manager.get("/superseded-acknowledgments")
     expect report.int_at("items.size") == 1 and report.json_at("items.0.replacement_sent") == "true"
 
     retry = dee.with_key("k").catch_up()
     expect retry.status() == 200 and retry.body == reply.body
-    expect dee.with_key("k").catch_up(sheets: job.sheets).text_at("code") == "key_reused"
-    expect job.issued(dee.catch_up()).is_empty()
-    expect dee.issue([job.s1_b], [job.uma.id()]).int_at("number") == 5
+    expect dee.with_key("k").catch_up(sheets: [s1, s2, s3]).text_at("code") == "key_reused"
+    expect trial.issued(team, dee.catch_up()).is_empty()
+    expect dee.issue([s1_b], [team.uma.id()]).int_at("number") == 5
   })
 }
 
 test "a retry of a catch-up that had nothing to send still sends nothing" {
-  with_trial(job => {
-    (dee, s2) = (job.team.drafter.with_key("k"), job.sheets[1])
-    expect job.issued(dee.catch_up(sheets: [s2])).is_empty()
-    _ = job.team.release(s2, "B")
-    expect job.issued(dee.catch_up(sheets: [s2])).is_empty()
+  with_trial(team => {
+    dee = team.drafter.with_key("k")
+    expect trial.issued(team, dee.catch_up(sheets: [s2])).is_empty()
+    _ = team.release(s2, "B")
+    expect trial.issued(team, dee.catch_up(sheets: [s2])).is_empty()
   })
 }
 
 test "each of a catch-up's transmittals has its drafter, subject and note" {
-  with_trial(job => {
-    dee = job.team.drafter
+  with_trial(team => {
+    dee = team.drafter
     reply = dee.post("/distribution/catch-ups", `{"subject":"Revised","note":"See clouds"}`)
     for i in 0..2 {
       cover = "transmittals.{i}"
@@ -50,35 +49,34 @@ test "each of a catch-up's transmittals has its drafter, subject and note" {
 }
 
 test "a catch-up keeps within its lists, and sends nothing that's pending or rejected" {
-  with_trial(job => {
-    Trial { team, tom, uma, .. } = job
-    dee = team.drafter
-    expect dee.register(job.sheets[0], "C").status() == 201
-    rejected = dee.register(job.sheets[2], "C").int_at("id")
+  with_trial(team => {
+    (dee, tom, uma) = (team.drafter, team.tom, team.uma)
+    expect dee.register(s1, "C").status() == 201
+    rejected = dee.register(s3, "C").int_at("id")
     expect team.checker.decide(rejected, "rejected").status() == 201
 
-    chosen = dee.catch_up([tom.id(), team.sam.id(), uma.id()], [job.sheets[0]])
-    expect job.issued(chosen) == ["3: S-1 B to Sam, Tom"]
-    expect job.issued(dee.catch_up()) == ["4: S-1 B to Rae", "5: S-3 B to Sam"]
+    chosen = dee.catch_up([tom.id(), team.sam.id(), uma.id()], [s1])
+    expect trial.issued(team, chosen) == ["3: S-1 B to Sam, Tom"]
+    expect trial.issued(team, dee.catch_up()) == ["4: S-1 B to Rae", "5: S-3 B to Sam"]
   })
 }
 
 test "a catch-up passes over a stopped line, until the sheet is sent by hand" {
-  with_trial(job => {
-    (team, dee, rae) = (job.team, job.team.drafter, job.team.rae)
+  with_trial(team => {
+    (dee, rae) = (team.drafter, team.rae)
     for stopped in [1, 0] {
-      expect dee.stop(rae.id(), [job.sheets[0], job.sheets[2]]).int_at("stopped") == stopped
+      expect dee.stop(rae.id(), [s1, s3]).int_at("stopped") == stopped
     }
 
     report = team.manager.get("/superseded-acknowledgments")
     expect report.text_at("items.0.recipient_name") == "Rae"
     expect report.text_at("items.0.sheet_number") == "S-1"
-    expect job.issued(dee.catch_up([rae.id()], job.sheets)).is_empty()
-    expect job.issued(dee.catch_up()) == ["3: S-1 B, S-3 B to Sam", "4: S-1 B to Tom"]
+    expect trial.issued(team, dee.catch_up([rae.id()], [s1, s2, s3])).is_empty()
+    expect trial.issued(team, dee.catch_up()) == ["3: S-1 B, S-3 B to Sam", "4: S-1 B to Tom"]
 
-    by_hand = dee.issue([job.s1_b], [rae.id()]).int_at("id")
+    by_hand = dee.issue([s1_b], [rae.id()]).int_at("id")
     expect lines(dee)[0] == "Rae S-1 unacknowledged"
-    _ = team.release(job.sheets[0], "C")
+    _ = team.release(s1, "C")
     expect lines(dee)[0] == "Rae S-1 unsent"
     expect dee.stop(rae.id()).int_at("stopped") == 2
     expect rae.acknowledge(by_hand).status() == 200
@@ -87,11 +85,10 @@ test "a catch-up passes over a stopped line, until the sheet is sent by hand" {
 }
 
 test "a catch-up that's refused saves nothing, and a plain one leaves out someone who has left" {
-  with_trial(job => {
-    Trial { team, tom, .. } = job
-    (dee, rae) = (team.drafter, team.rae.id())
+  with_trial(team => {
+    (dee, rae, tom) = (team.drafter, team.rae.id(), team.tom)
     set_roles(tom.project, tom.person, Roles {})
-    mixed = [job.sheets[0], add_team("tunnel").drafter.add_sheet("S-1").int_at("id")]
+    mixed = [s1, add_team("tunnel").drafter.add_sheet("S-1").int_at("id")]
 
     for (reply, code) in [
       (dee.catch_up([rae, tom.id()]), "not_a_recipient"),
@@ -109,17 +106,16 @@ test "a catch-up that's refused saves nothing, and a plain one leaves out someon
     }
 
     expect team.checker.catch_up().status() == 403
-    expect job.issued(dee.catch_up()) == ["3: S-1 B to Rae", "4: S-1 B, S-3 B to Sam"]
-    expect dee.stop(tom.id(), [job.sheets[1]]).int_at("stopped") == 1
+    expect trial.issued(team, dee.catch_up()) == ["3: S-1 B to Rae", "4: S-1 B, S-3 B to Sam"]
+    expect dee.stop(tom.id(), [s2]).int_at("stopped") == 1
     set_roles(tom.project, tom.person, Roles { recipient: true })
     expect lines(dee)[5..] == ["Tom S-1 unsent", "Tom S-2 stopped"]
   })
 }
 
 test "a line is acknowledged by any package with the current revision, in whatever order" {
-  with_trial(job => {
-    Trial { team, tom, .. } = job
-    dee = team.drafter
+  with_trial(team => {
+    (dee, tom) = (team.drafter, team.tom)
     expect dee.catch_up().status() == 200
     for id in [3, 1] { expect tom.acknowledge(id).status() == 200 }
     expect lines(dee)[5..] == ["Tom S-1 acknowledged", "Tom S-2 acknowledged"]
@@ -127,7 +123,7 @@ test "a line is acknowledged by any package with the current revision, in whatev
     expect report.int_at("items.1.recipient_id") == tom.id()
     expect report.text_at("items.1.label") == "A"
 
-    again = dee.issue([job.s1_b], [tom.id()])
+    again = dee.issue([s1_b], [tom.id()])
     expect again.int_at("number") == 5 and lines(dee)[5] == "Tom S-1 acknowledged"
     expect dee.get("/distribution").int_at("items.5.transmittal_id") == again.int_at("id")
   })
@@ -137,8 +133,8 @@ test "a line is acknowledged by any package with the current revision, in whatev
 
 test "a catch-up goes out whole or not at all, and once if it's retried, whatever fails" {
   set_time_limit(5m)
-  with_trial(job => {
-    dee = job.team.drafter
+  with_trial(team => {
+    dee = team.drafter
     _ = simulate(() => dee.with_key("k").catch_up())
     expect (dee.get("/transmittals").int_at("items.size"), lines(dee, "state=unsent").size) is (
       2,
@@ -146,7 +142,7 @@ test "a catch-up goes out whole or not at all, and once if it's retried, whateve
     ) | (4, 0)
 
     retry = dee.with_key("k").catch_up()
-    expect job.issued(retry) == ["3: S-1 B to Rae, Tom", "4: S-1 B, S-3 B to Sam"]
+    expect trial.issued(team, retry) == ["3: S-1 B to Rae, Tom", "4: S-1 B, S-3 B to Sam"]
     expect dee.get("/transmittals").int_at("items.size") == 4
   })
 }
@@ -157,22 +153,22 @@ fn times_sent(issued: [Text], revision: Str, name: Str) -> Int {
 
 test "catch-ups that race each other and an approval send each revision once, while it's current" {
   set_time_limit(5m)
-  with_trial(job => {
-    dee = job.team.drafter
-    c = dee.register(job.sheets[0], "C").int_at("id")
+  with_trial(team => {
+    dee = team.drafter
+    c = dee.register(s1, "C").int_at("id")
     (approval, racers) = simulate(
       only: [],
       () => tasks.all(
-        () => job.team.checker.decide(c, "approved"),
+        () => team.checker.decide(c, "approved"),
         () => tasks.map_index(2, _ => dee.catch_up()),
       ),
     )
 
-    approved_at = time.parse(approval.text_at("checked_at")) else panic("it is a time")
+    approved_at = time_at(approval, "checked_at")
     var issued = List<Text>()
     for reply in racers + [dee.catch_up()] {
-      for i, one in job.issued(reply) {
-        at = time.parse(reply.text_at("transmittals.{i}.issued_at")) else panic("it is a time")
+      for i, one in trial.issued(team, reply) {
+        at = time_at(reply, "transmittals.{i}.issued_at")
         if one.contains("S-1 B") { expect at <= approved_at }
         issued.push(one)
       }
@@ -189,22 +185,19 @@ test "catch-ups that race each other and an approval send each revision once, wh
 
 test "a catch-up doesn't undo a stop that it races, or repeat a transmittal that came first" {
   set_time_limit(5m)
-  with_trial(job => {
-    dee = job.team.drafter
+  with_trial(team => {
+    dee = team.drafter
     (reply, (stop, by_hand)) = simulate(
       only: [],
       () => tasks.all(
         () => dee.catch_up(),
-        () => tasks.all(
-          () => dee.stop(job.team.rae.id()),
-          () => dee.issue([job.s1_b], [job.tom.id()]),
-        ),
+        () => tasks.all(() => dee.stop(team.rae.id()), () => dee.issue([s1_b], [team.tom.id()])),
       ),
     )
 
     expect stop.int_at("stopped") == 2 and lines(dee)[0] == "Rae S-1 stopped"
     came_first = by_hand.int_at("number") == 3
-    expect times_sent(job.issued(reply), "S-1 B", "Tom") == if came_first { 0 } else { 1 }
+    expect times_sent(trial.issued(team, reply), "S-1 B", "Tom") == if came_first { 0 } else { 1 }
     expect lines(dee, "state=unsent").is_empty()
   })
 }

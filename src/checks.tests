@@ -4,7 +4,9 @@ import tasks
 import server/scenarios
 import server/test_db
 import ./access { Roles }
-import ./helpers { Member, add_member, add_team, database_accepts, test_keys, with_server }
+import ./helpers {
+  Member, add_member, add_team, database_accepts, test_keys, with_server, with_team,
+}
 
 with scenarios
 with Keys, keys.KeyChecks = test_keys()
@@ -15,8 +17,7 @@ fn statuses(member: Member, sheet: Int) -> Text {
 }
 
 test "an approval supersedes the sheet's earlier revisions, and a rejection doesn't" {
-  with_server(() => {
-    team = add_team()
+  with_team(team => {
     sheet = team.drafter.add_sheet("S-101").int_at("id")
     ids = ["A", "B", "C", "D", "E"].map(label => team.drafter.register(sheet, label).int_at("id"))
     expect team.manager.get("/sheets/{sheet}").json_at("current_label") == "null"
@@ -37,8 +38,7 @@ test "an approval supersedes the sheet's earlier revisions, and a rejection does
 }
 
 test "nobody checks a revision that they wrote, whatever roles they hold" {
-  with_server(() => {
-    team = add_team()
+  with_team(team => {
     every_role = Roles { manager: true, drafter: true, checker: true, recipient: true }
     ann = add_member(team.drafter.project, "ann", every_role)
     sheet = ann.add_sheet("S-101").int_at("id")
@@ -59,8 +59,7 @@ test "nobody checks a revision that they wrote, whatever roles they hold" {
 }
 
 test "of two verdicts that arrive together, one stands" {
-  with_server(() => {
-    team = add_team()
+  with_team(team => {
     id = team.drafter.register(team.drafter.add_sheet("S-101").int_at("id"), "A").int_at("id")
     verdicts = ["approved", "rejected"]
     replies = tasks.map_index(2, i => team.checker.decide(id, verdicts[i]))
@@ -70,8 +69,7 @@ test "of two verdicts that arrive together, one stands" {
 }
 
 test "the database refuses a check by the author, and any change to the history" {
-  with_server(() => {
-    team = add_team()
+  with_team(team => {
     sheet = team.drafter.add_sheet("S-101").int_at("id")
     for label in ["A", "B"] { _ = team.drafter.register(sheet, label) }
     expect team.drafter.id() == 2 and team.checker.id() == 3
@@ -86,8 +84,7 @@ test "the database refuses a check by the author, and any change to the history"
 }
 
 test "a superseded revision stays so, even if another program approves it" {
-  with_server(() => {
-    team = add_team()
+  with_team(team => {
     sheet = team.drafter.add_sheet("S-101").int_at("id")
     first = team.drafter.register(sheet, "A").int_at("id")
     _ = team.release(sheet, "B")

@@ -10,7 +10,7 @@ import ./access { Roles }
 import ./database
 import ./helpers { Member, add_member, add_project, add_team, old_member, test_keys, with_server }
 import ./main
-import ./trial { Trial, lines, with_trial }
+import ./trial { lines, s1, s2, with_trial }
 
 with scenarios
 with Keys, keys.KeyChecks = test_keys()
@@ -225,23 +225,22 @@ test "a transmittal keeps the numbers, titles and order that it was issued with"
 test "so does one from before there were corrections" { with_old_job(expect_first_package_kept) }
 
 test "lines keep their states and stops, and the report and a catch-up have the new number" {
-  with_trial(job => {
-    Trial { team, tom, sheets, .. } = job
+  with_trial(team => {
     dee = team.drafter
-    expect dee.stop(tom.id(), sheets[..1]).int_at("stopped") == 1
-    _ = dee.register(sheets[0], "C")
-    paths = ["/sheets/{sheets[0]}/revisions", "/distribution", "/superseded-acknowledgments"]
+    expect dee.stop(team.tom.id(), [s1]).int_at("stopped") == 1
+    _ = dee.register(s1, "C")
+    paths = ["/sheets/{s1}/revisions", "/distribution", "/superseded-acknowledgments"]
     before = paths.map(path => team.manager.get(path))
 
-    expect dee.correct(sheets[0], "T-1", "Deck plan").status() == 200
-    expect dee.correct(sheets[1], "T-2").status() == 200
+    expect dee.correct(s1, "T-1", "Deck plan").status() == 200
+    expect dee.correct(s2, "T-2").status() == 200
     for at, path in paths {
       renamed = before[at].body.replace(`"S-1"`, `"T-1"`).replace(`"S-2"`, `"T-2"`)
       expect team.manager.get(path).body == renamed
     }
 
     expect team.manager.get("/superseded-acknowledgments").text_at("items.0.sheet_number") == "T-1"
-    expect job.issued(dee.catch_up()) == ["3: T-1 B to Rae", "4: S-3 B, T-1 B to Sam"]
+    expect trial.issued(team, dee.catch_up()) == ["3: T-1 B to Rae", "4: S-3 B, T-1 B to Sam"]
   })
 }
 

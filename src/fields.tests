@@ -1,7 +1,7 @@
 import json
 import keys
 import server/scenarios
-import ./helpers { Team, add_team, admin, test_keys, with_server }
+import ./helpers { Team, admin, test_keys, with_team }
 
 with scenarios
 with Keys, keys.KeyChecks = test_keys()
@@ -15,7 +15,7 @@ fn is_refused_for(field: Str, reply: scenarios.Reply) -> Bool {
 }
 
 test "a name that nobody can see is refused as one of spaces is" {
-  with_server(() => {
+  with_team(team => {
     spaces = add_account("  ")
     expect is_refused_for("name", spaces) and spaces.contains("must be 1 to 200 characters")
     for name in ["\u{200B}", "\u{200B} \u{FEFF}"] {
@@ -24,7 +24,7 @@ test "a name that nobody can see is refused as one of spaces is" {
     }
 
     sheet = json.object().put("number", "S-101").put("title", "\u{2060}").finish()
-    expect is_refused_for("title", add_team().drafter.post("/sheets", sheet))
+    expect is_refused_for("title", team.drafter.post("/sheets", sheet))
 
     joined = add_account("a\u{200C}b")
     expect joined.status() == 201 and joined.text_at("name") == "a\u{200C}b"
@@ -32,8 +32,7 @@ test "a name that nobody can see is refused as one of spaces is" {
 }
 
 test "a NUL is refused with its field's name, and nothing is saved" {
-  with_server(() => {
-    team = add_team()
+  with_team(team => {
     sheet = team.drafter.add_sheet("S-101").int_at("id")
     (a, b) = (team.release(sheet, "A"), team.drafter.register(sheet, "B").int_at("id"))
 
@@ -136,8 +135,7 @@ test "text is kept as sent, unless it has a NUL, or has to show and is all blank
   after: Blanks,
 ) {
   set_time_limit(2m)
-  with_server(() => {
-    team = add_team()
+  with_team(team => {
     (start, end) = (spelled(before), spelled(after))
     expect_right_answers(team, 0, start + end)
     expect_right_answers(team, 1, "{start}{middle}{end}")
@@ -149,8 +147,7 @@ test "text is kept as sent, unless it has a NUL, or has to show and is all blank
 fn spelled(picks: Blanks) -> Text { picks.map(at => "{blanks.char_list()[at]}").join("") }
 
 test "each blank is refused, and the characters beside the zero-width ones aren't" {
-  with_server(() => {
-    team = add_team()
+  with_team(team => {
     for case, text in ["", blanks, "\u{200E}", "\u{2061}", "\u{FEFE}", "\u{FF00}"] {
       expect_right_answers(team, case, text)
     }
@@ -158,8 +155,7 @@ test "each blank is refused, and the characters beside the zero-width ones aren'
 }
 
 test "a NUL in a code, a digest or a verdict is refused with its field's name too" {
-  with_server(() => {
-    team = add_team()
+  with_team(team => {
     sheet = team.drafter.add_sheet("S-101").int_at("id")
     expect is_refused_for("number", team.drafter.add_sheet("S\u{0}"))
 

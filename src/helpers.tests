@@ -4,6 +4,7 @@ import json
 import keys { FakeKeys }
 import sha256
 import sql
+import time
 import server/db { Schema }
 import server/scenarios { Reply, TestClient, as_user }
 import server/test_db
@@ -25,6 +26,12 @@ pub fn with_token(name: Str, token: Str) -> TestClient {
 }
 
 pub fn admin() -> TestClient { with_token("admin", admin_token) }
+
+pub fn time_at(reply: Reply, field: Str) -> Moment {
+  time.parse(reply.text_at(field)) else panic("it is a time")
+}
+
+// ## People and their requests
 
 pub data Person { id: Int, client: TestClient }
 
@@ -127,18 +134,67 @@ pub fn Member.with_key(self, key: Str) -> Member {
   Member { person: Person { id: @id(), client }, project: @project }
 }
 
-// A project with one person in each role, and a second recipient.
-pub data Team { manager: Member, drafter: Member, checker: Member, rae: Member, sam: Member }
+// ## The team
+// Every test but the model's has these people. The first three each have just the role that
+// they're named for. Rae, Sam, Tom and Uma are recipients, and Eli and Fay both draft and check.
 
-pub fn add_team(name: Str = "bridge") -> Team {
-  project = add_project(name)
-  Team {
-    manager: add_member(project, "{name}-max", Roles { manager: true }),
-    drafter: add_member(project, "{name}-dee", Roles { drafter: true }),
-    checker: add_member(project, "{name}-cho", Roles { checker: true }),
-    rae: add_member(project, "{name}-rae", Roles { recipient: true }),
-    sam: add_member(project, "{name}-sam", Roles { recipient: true }),
+pub data Team {
+  manager: Member,
+  drafter: Member,
+  checker: Member,
+  rae: Member,
+  sam: Member,
+  tom: Member,
+  uma: Member,
+  eli: Member,
+  fay: Member,
+}
+
+// In a database's first project, these have the ids 1 to 9.
+const cast: List<(Text, Roles)> = [
+  ("Max", Roles { manager: true }),
+  ("Dee", Roles { drafter: true }),
+  ("Cho", Roles { checker: true }),
+  ("Rae", Roles { recipient: true }),
+  ("Sam", Roles { recipient: true }),
+  ("Tom", Roles { recipient: true }),
+  ("Uma", Roles { recipient: true }),
+  ("Eli", Roles { drafter: true, checker: true }),
+  ("Fay", Roles { drafter: true, checker: true }),
+]
+
+fn team_of(members: [Member]) -> Team {
+  [manager, drafter, checker, rae, sam, tom, uma, eli, fay] = members else panic("there are nine")
+  Team { manager, drafter, checker, rae, sam, tom, uma, eli, fay }
+}
+
+// Starts the server with the team already in project 1. That takes no requests, which leaves a
+// simulation more time for its faults.
+pub fn with_team(scene: fn(Team)) { with_saved_team(database.Migrations.steps, [], scene) }
+
+// The same, on a database that has had only these migrations, and then these further rows.
+pub fn with_saved_team(steps: [db.Step], rows: [Sql], scene: fn(Team)) {
+  var inserts: List<Sql> = ["insert into project (name) values ('Bridge')"]
+  var members = List<Member>()
+  for (name, roles) in cast {
+    (id, token) = (members.size + 1, "{name}-token-for-tests")
+    inserts.push("""
+      with added as (
+        insert into account (name, token_hash) values ({name}, {sha256.sha256(token)}) returning id)
+      insert into member
+      select 1, id, {roles.manager}, {roles.drafter}, {roles.checker}, {roles.recipient} from added
+      """)
+    members.push(Member { person: Person { id, client: with_token(name, token) }, project: 1 })
   }
+
+  inserts.extend(rows)
+  test_db.run(main.main, steps, inserts: inserts, () => scene(team_of(members)))
+}
+
+// Has the administrator add a project with a team of its own, whose names are as in "tunnel-Dee".
+pub fn add_team(name: Str) -> Team {
+  project = add_project(name)
+  team_of(cast.map(((person, roles)) => add_member(project, "{name}-{person}", roles)))
 }
 
 // Registers a revision, has it approved, and returns its id.
@@ -147,6 +203,8 @@ pub fn Team.release(self, sheet: Int, label: Str) -> Int {
   expect @checker.decide(id, "approved").status() == 201
   id
 }
+
+// ## Another program
 
 // Sends a statement straight to the database, as a faulty route or another program might.
 pub fn database_accepts(statement: Sql) -> Bool {

@@ -2,14 +2,13 @@
 import keys
 import sql
 import tasks
-import time
 import server/access_test { Customer }
 import server/db { Schema }
 import server/request_search
 import server/scenarios
 import server/test_db
 import ./access { Roles }
-import ./helpers { add_member, add_team, admin, test_keys, with_server }
+import ./helpers { add_member, add_team, admin, test_keys, time_at, with_team }
 
 with scenarios
 with Keys, keys.KeyChecks = test_keys()
@@ -86,11 +85,9 @@ test "no generated request gets a 500" (seed: request_search.Seed) {
 
 test "a transmittal that's retried goes out once and whole, whatever fails" {
   set_time_limit(5m)
-  with_server(() => {
-    team = add_team()
+  with_team(team => {
     revision = team.release(team.drafter.add_sheet("S-1").int_at("id"), "A")
-    var drafter = copy team.drafter
-    drafter.person.client = drafter.person.client.with_header("idempotency-key", "k")
+    drafter = team.drafter.with_key("k")
     to = [team.rae.id(), team.sam.id()]
 
     _ = simulate(() => drafter.issue([revision], to))
@@ -103,8 +100,7 @@ test "a transmittal that's retried goes out once and whole, whatever fails" {
 
 test "a transmittal that races an approval either comes first or is refused" {
   set_time_limit(5m)
-  with_server(() => {
-    team = add_team()
+  with_team(team => {
     sheet = team.drafter.add_sheet("S-1").int_at("id")
     (a, b) = (team.release(sheet, "A"), team.drafter.register(sheet, "B").int_at("id"))
     to = [team.rae.id()]
@@ -118,10 +114,10 @@ test "a transmittal that races an approval either comes first or is refused" {
       ),
     )
 
-    approved_at = time.parse(approval.text_at("checked_at")) else panic("it is a time")
+    approved_at = time_at(approval, "checked_at")
     for i, reply in transmittals {
       if reply.status() == 201 {
-        issued_at = time.parse(reply.text_at("issued_at")) else panic("it is a time")
+        issued_at = time_at(reply, "issued_at")
         expect if i == 0 { issued_at <= approved_at } else { issued_at >= approved_at }
       } else {
         expect reply.status() == 409 and reply.text_at("code") == "not_current"

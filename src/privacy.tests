@@ -7,8 +7,8 @@ import json
 import keys
 import server/scenarios { Reply }
 import server/two_worlds
-import ./helpers { Member, Team, add_team, test_keys, with_server }
 import ./access { Roles }
+import ./helpers { Member, Team, add_team, test_keys, with_server }
 
 with scenarios
 with Keys, keys.KeyChecks = test_keys()
@@ -45,12 +45,11 @@ test "a recipient can't tell what's in someone else's package, or who was sent i
   set_time_limit(5m)
   two_worlds.run(with_server, worlds => {
     Scene { team, shared, unsent, package } = set_up()
-    tom = helpers.add_member(team.rae.project, "tom", Roles { recipient: true })
     hidden = worlds.secretly_either(
       owner: team.rae.person.client,
       outsiders: [team.sam.person.client],
       () => deliver(team, "tender", [shared], [team.rae]),
-      () => deliver(team, "dispute", [unsent, shared], [tom, team.rae]),
+      () => deliver(team, "dispute", [unsent, shared], [team.tom, team.rae]),
     )
     pry(team, hidden.int_at("id"))
 

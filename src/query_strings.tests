@@ -3,7 +3,7 @@
 import json
 import keys
 import server/scenarios { Reply }
-import ./helpers { add_team, test_keys, with_server }
+import ./helpers { test_keys, with_team }
 import ./trial { lines, opening_lines, with_trial }
 
 with scenarios
@@ -14,8 +14,7 @@ fn expect_refused(reply: Reply) {
 }
 
 test "a catch-up or a stop with a filter in its query is refused, and works with it in the body" {
-  with_server(() => {
-    team = add_team()
+  with_team(team => {
     (dee, rae) = (team.drafter, team.rae.id())
     sheets = ["S-101", "S-102"].map(number => dee.add_sheet(number).int_at("id"))
     a = sheets.map(sheet => team.release(sheet, "A"))
@@ -61,11 +60,11 @@ test "no query, whatever it says, lets a catch-up or a stop save anything" (
   has_whole_body: Bool,
 ) {
   query = query_of(parameters)
-  with_trial(job => {
-    dee = job.team.drafter
+  with_trial(team => {
+    dee = team.drafter
     for (route, body) in [
       ("catch-ups", json.object().put("subject", "Revised").finish()),
-      ("stops", json.object().put("recipient_id", job.tom.id()).finish()),
+      ("stops", json.object().put("recipient_id", team.tom.id()).finish()),
     ] {
       sent: Str = if has_whole_body { body } else { `{}` }
       expect_refused(dee.post("/distribution/{route}?{query}", sent))
@@ -77,12 +76,12 @@ test "no query, whatever it says, lets a catch-up or a stop save anything" (
 }
 
 test "a query that's too long for any route is refused as that, and saves nothing" {
-  with_trial(job => {
-    dee = job.team.drafter
+  with_trial(team => {
+    dee = team.drafter
     for (size, status) in [(32_650, 431), (40_000, 414)] {
       query = "x".repeat(size)
       expect dee.post("/distribution/catch-ups?{query}", `{"subject":"Plans"}`).status() == status
-      expect dee.post("/distribution/stops?{query}", `{"recipient_id":3}`).status() == status
+      expect dee.post("/distribution/stops?{query}", `{"recipient_id":4}`).status() == status
     }
 
     expect lines(dee) == opening_lines
@@ -90,10 +89,11 @@ test "a query that's too long for any route is refused as that, and saves nothin
 }
 
 test "a bare question mark has no parameter, and other writes still pass over theirs" {
-  with_trial(job => {
-    dee = job.team.drafter
-    expect dee.post("/distribution/stops?", `{"recipient_id":3}`).int_at("stopped") == 2
-    expect job.issued(dee.post("/distribution/catch-ups?", `{"subject":"Revised"}`)).size == 2
+  with_trial(team => {
+    dee = team.drafter
+    expect dee.post("/distribution/stops?", `{"recipient_id":4}`).int_at("stopped") == 2
+    expect trial.issued(team, dee.post("/distribution/catch-ups?", `{"subject":"Revised"}`)).size
+      == 2
     expect dee.post("/sheets?x=1", `{"number":"S-4","title":"Rail"}`).status() == 201
   })
 }

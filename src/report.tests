@@ -1,9 +1,8 @@
 import keys
 import tasks
-import time
-import server/scenarios { Reply }
+import server/scenarios
 import ./access { Roles }
-import ./helpers { Team, add_team, set_roles, test_keys, with_server }
+import ./helpers { Team, set_roles, test_keys, time_at, with_team }
 
 with scenarios
 with Keys, keys.KeyChecks = test_keys()
@@ -31,8 +30,7 @@ fn send(team: Team, revisions: [Int], to: [Int]) -> Int {
 }
 
 test "the report follows a replacement from its approval to its acknowledgment" {
-  with_server(() => {
-    team = add_team("x")
+  with_team(team => {
     sheet = team.drafter.add_sheet("S-1").int_at("id")
     first = send(team, [team.release(sheet, "A")], [team.rae.id(), team.sam.id()])
     _ = team.rae.acknowledge(first)
@@ -40,48 +38,46 @@ test "the report follows a replacement from its approval to its acknowledgment" 
     expect report(team).is_empty()
 
     _ = team.checker.decide(b, "approved")
-    expect report(team) == ["x-rae S-1 A B"]
+    expect report(team) == ["Rae S-1 A B"]
 
     _ = team.sam.acknowledge(first)
     second = send(team, [b], [team.rae.id()])
-    expect report(team) == ["x-rae S-1 A B sent", "x-sam S-1 A B"]
+    expect report(team) == ["Rae S-1 A B sent", "Sam S-1 A B"]
 
     // B is no longer the replacement, so having been sent it doesn't count.
     c = team.release(sheet, "C")
-    expect report(team) == ["x-rae S-1 A C", "x-sam S-1 A C"]
+    expect report(team) == ["Rae S-1 A C", "Sam S-1 A C"]
 
     _ = team.rae.acknowledge(second)
     _ = team.sam.acknowledge(send(team, [c], [team.sam.id()]))
-    expect report(team) == ["x-rae S-1 B C"]
+    expect report(team) == ["Rae S-1 B C"]
 
     set_roles(team.rae.project, team.rae.person, Roles {})
-    expect report(team) == ["x-rae S-1 B C"]
+    expect report(team) == ["Rae S-1 B C"]
   })
 }
 
 test "a package of one sheet doesn't clear another" {
-  with_server(() => {
-    team = add_team("x")
+  with_team(team => {
     sheets = ["S-1", "S-2"].map(number => team.drafter.add_sheet(number).int_at("id"))
     _ = team.rae.acknowledge(send(team, sheets.map(sheet => team.release(sheet, "A")), [
       team.rae.id(),
     ]))
     newer = sheets.map(sheet => team.release(sheet, "B"))
-    expect report(team) == ["x-rae S-1 A B", "x-rae S-2 A B"]
+    expect report(team) == ["Rae S-1 A B", "Rae S-2 A B"]
 
     _ = team.rae.acknowledge(send(team, [newer[0]], [team.rae.id()]))
-    expect report(team) == ["x-rae S-2 A B"]
+    expect report(team) == ["Rae S-2 A B"]
   })
 }
 
 test "someone who acknowledges an older package after a newer one is reported" {
-  with_server(() => {
-    team = add_team("x")
+  with_team(team => {
     sheet = team.drafter.add_sheet("S-1").int_at("id")
     older = send(team, [team.release(sheet, "A")], [team.rae.id()])
     b = team.release(sheet, "B")
     for id in [send(team, [b], [team.rae.id()]), older] { _ = team.rae.acknowledge(id) }
-    expect report(team) == ["x-rae S-1 A B sent acknowledged"]
+    expect report(team) == ["Rae S-1 A B sent acknowledged"]
 
     _ = team.rae.acknowledge(send(team, [b], [team.rae.id()]))
     expect report(team).is_empty()
@@ -89,20 +85,14 @@ test "someone who acknowledges an older package after a newer one is reported" {
 }
 
 test "only a manager reads the report" {
-  with_server(() => {
-    team = add_team()
+  with_team(team => {
     for other in [team.drafter, team.checker, team.rae] { expect other.get(path).status() == 403 }
   })
 }
 
-fn time_at(reply: Reply, field: Str) -> Moment {
-  time.parse(reply.text_at(field)) else panic("it is a time")
-}
-
 test "of acknowledgments that arrive together, and with an approval, the report has the last" {
   set_time_limit(5m)
-  with_server(() => {
-    team = add_team("x")
+  with_team(team => {
     sheet = team.drafter.add_sheet("S-1").int_at("id")
     packages = ["A", "B"].map(label => send(team, [team.release(sheet, label)], [team.rae.id()]))
     c = team.drafter.register(sheet, "C").int_at("id")
@@ -123,14 +113,13 @@ test "of acknowledgments that arrive together, and with an approval, the report 
     last = packages.find(found.int_at("items.0.transmittal_id")) else panic("it's one of hers")
     expect time_at(found, "items.0.acknowledged_at") == times[last]
     expect times[last] >= times[1 - last]
-    expect report(team) == ["x-rae S-1 {["A", "B"][last]} C"]
+    expect report(team) == ["Rae S-1 {["A", "B"][last]} C"]
   })
 }
 
 test "a report that races an acknowledgment and an approval shows one moment" {
   set_time_limit(5m)
-  with_server(() => {
-    team = add_team("x")
+  with_team(team => {
     sheet = team.drafter.add_sheet("S-1").int_at("id")
     _ = team.rae.acknowledge(send(team, [team.release(sheet, "A")], [team.rae.id()]))
     second = send(team, [team.release(sheet, "B")], [team.rae.id()])
@@ -155,8 +144,8 @@ test "a report that races an acknowledgment and an approval shows one moment" {
 fn comes_to_show_both(team: Team) -> Bool {
   for _ in 0..1000 {
     lines = report(team).join(", ")
-    if lines == "x-rae S-1 B C" { return true }
-    expect ["x-rae S-1 A B sent", "", "x-rae S-1 A C"].has(lines)
+    if lines == "Rae S-1 B C" { return true }
+    expect ["Rae S-1 A B sent", "", "Rae S-1 A C"].has(lines)
   }
 
   false

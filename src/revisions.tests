@@ -1,14 +1,13 @@
 import keys
 import tasks
 import server/scenarios
-import ./helpers { add_team, test_keys, with_server }
+import ./helpers { add_team, test_keys, with_team }
 
 with scenarios
 with Keys, keys.KeyChecks = test_keys()
 
 test "revisions are in the order that they were registered, whatever their labels" {
-  with_server(() => {
-    team = add_team()
+  with_team(team => {
     sheet = team.drafter.add_sheet("S-101").int_at("id")
     first = team.drafter.register(sheet, "P1")
     expect first.int_at("author_id") == team.drafter.id()
@@ -23,8 +22,7 @@ test "revisions are in the order that they were registered, whatever their label
 }
 
 test "only the project's drafters register a revision, and it needs a label and a file" {
-  with_server(() => {
-    team = add_team()
+  with_team(team => {
     sheet = team.drafter.add_sheet("S-101").int_at("id")
     expect team.checker.register(sheet, "A").status() == 403
     expect add_team("tunnel").drafter.register(sheet, "A").status() == 404
@@ -36,8 +34,8 @@ test "only the project's drafters register a revision, and it needs a label and 
 }
 
 test "revisions that arrive together each get their own place" {
-  with_server(() => {
-    drafter = add_team().drafter
+  with_team(team => {
+    drafter = team.drafter
     sheet = drafter.add_sheet("S-101").int_at("id")
     places = tasks.map_index(4, i => drafter.register(sheet, "R{i}").int_at("sequence"))
     expect places.sorted() == [1, 2, 3, 4]

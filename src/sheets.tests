@@ -1,13 +1,12 @@
 import keys
 import server/scenarios
-import ./helpers { add_team, database_accepts, test_keys, with_server }
+import ./helpers { add_team, database_accepts, test_keys, with_team }
 
 with scenarios
 with Keys, keys.KeyChecks = test_keys()
 
 test "drafters add sheets, and the office pages through them by number" {
-  with_server(() => {
-    team = add_team()
+  with_team(team => {
     id = team.drafter.add_sheet("S-102").int_at("id")
     expect team.drafter.add_sheet("S-101").status() == 201
     for other in [team.manager, team.checker, team.rae] {
@@ -24,8 +23,8 @@ test "drafters add sheets, and the office pages through them by number" {
 }
 
 test "a sheet's number has one spelling, and is used once in a project" {
-  with_server(() => {
-    (bridge, tunnel) = (add_team(), add_team("tunnel"))
+  with_team(bridge => {
+    tunnel = add_team("tunnel")
     id = bridge.drafter.add_sheet("S-101").int_at("id")
     expect bridge.drafter.add_sheet("S-101").text_at("code") == "number_taken"
     for number in ["", "s-101", "S-101 ", "S".repeat(65)] {
@@ -38,8 +37,8 @@ test "a sheet's number has one spelling, and is used once in a project" {
 }
 
 test "the database keeps a sheet, with its id and its project, even one with no revisions" {
-  with_server(() => {
-    expect add_team().drafter.add_sheet("S-101").status() == 201
+  with_team(team => {
+    expect team.drafter.add_sheet("S-101").status() == 201
     other = helpers.add_project("tunnel")
     expect not database_accepts("delete from sheet")
     expect not database_accepts("update sheet set id = 9")

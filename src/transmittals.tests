@@ -1,13 +1,12 @@
 import keys
 import server/scenarios
-import ./helpers { add_team, database_accepts, test_keys, with_server }
+import ./helpers { add_team, database_accepts, test_keys, with_team }
 
 with scenarios
 with Keys, keys.KeyChecks = test_keys()
 
 test "only a sheet's current approved revision goes out" {
-  with_server(() => {
-    team = add_team()
+  with_team(team => {
     (drafter, to) = (team.drafter, [team.rae.id()])
     sheet = drafter.add_sheet("S-101").int_at("id")
     (superseded, current) = (team.release(sheet, "A"), team.release(sheet, "B"))
@@ -28,8 +27,8 @@ test "only a sheet's current approved revision goes out" {
 }
 
 test "a drafter issues the project's own revisions to its own recipients, each named once" {
-  with_server(() => {
-    (team, other) = (add_team(), add_team("tunnel"))
+  with_team(team => {
+    other = add_team("tunnel")
     (drafter, rae) = (team.drafter, team.rae.id())
     own = team.release(drafter.add_sheet("S-101").int_at("id"), "A")
     foreign = other.release(other.drafter.add_sheet("S-101").int_at("id"), "A")
@@ -50,15 +49,13 @@ test "a drafter issues the project's own revisions to its own recipients, each n
 }
 
 test "a transmittal reads the same after its revisions are superseded and its recipients leave" {
-  with_server(() => {
-    team = add_team()
+  with_team(team => {
     sheets = ["S-102", "S-101"].map(number => team.drafter.add_sheet(number).int_at("id"))
     ids = sheets.map(sheet => team.release(sheet, "A"))
     path = "/transmittals/{team.drafter.issue(ids, [team.sam.id(), team.rae.id()]).int_at("id")}"
     issued = team.manager.get(path)
     expect issued.int_at("items.size") == 2 and issued.int_at("items.0.revision_id") == ids[1]
-    expect issued.json_at("recipients")
-      == `[{"id":4,"name":"bridge-rae"},{"id":5,"name":"bridge-sam"}]`
+    expect issued.json_at("recipients") == `[{"id":4,"name":"Rae"},{"id":5,"name":"Sam"}]`
 
     _ = team.release(sheets[0], "B")
     helpers.set_roles(team.sam.project, team.sam.person, access.Roles {})
@@ -67,8 +64,7 @@ test "a transmittal reads the same after its revisions are superseded and its re
 }
 
 test "the database refuses any change to an issued transmittal" {
-  with_server(() => {
-    team = add_team()
+  with_team(team => {
     ids = ["S-1", "S-2"].map(
       number => team.release(team.drafter.add_sheet(number).int_at("id"), "A")
     )
@@ -93,8 +89,7 @@ test "the database refuses any change to an issued transmittal" {
 
 // A foreign key is only checked when its statement ends, so it lets a row be swapped for another.
 test "the database refuses to swap a sheet or a person that a transmittal names" {
-  with_server(() => {
-    team = add_team()
+  with_team(team => {
     revision = team.release(team.drafter.add_sheet("S-1").int_at("id"), "A")
     expect team.drafter.issue([revision], [team.rae.id()]).status() == 201
     issued = team.manager.get("/transmittals/1")
@@ -128,8 +123,7 @@ fn database_issues(revision: Int) -> Bool {
 }
 
 test "the database refuses to issue a revision that isn't current" {
-  with_server(() => {
-    team = add_team()
+  with_team(team => {
     sheet = team.drafter.add_sheet("S-101").int_at("id")
     expect not database_issues(team.drafter.register(sheet, "A").int_at("id"))
     (superseded, current) = (team.release(sheet, "B"), team.release(sheet, "C"))
@@ -139,8 +133,7 @@ test "the database refuses to issue a revision that isn't current" {
 }
 
 test "another program's item gets its sheet's number and title, whatever it gives" {
-  with_server(() => {
-    team = add_team()
+  with_team(team => {
     _ = team.release(team.drafter.add_sheet("S-101").int_at("id"), "A")
     expect database_accepts("""
       with cover as (insert into transmittal values (9, 1, 1, 'Plans', '', 1, 1, 2)),
@@ -149,6 +142,6 @@ test "another program's item gets its sheet's number and title, whatever it give
       """)
     issued = team.manager.get("/transmittals/9")
     expect issued.text_at("items.0.sheet_number") == "S-101"
-    expect issued.text_at("items.0.sheet_title") == "bridge-dee's plan"
+    expect issued.text_at("items.0.sheet_title") == "Dee's plan"
   })
 }

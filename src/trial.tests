@@ -1,32 +1,29 @@
 // The job that the tests of the distribution, catch-ups and stops start from.
 import json { Json }
 import server/scenarios { Reply }
-import ./access { Roles }
-import ./helpers { Member, Team, add_member, add_project, with_server }
+import ./helpers { Member, Team, with_team }
 
-// Dee is the team's drafter, and Cho its checker and manager. `sheets` has S-1, S-2 and S-3.
-pub data Trial { team: Team, tom: Member, uma: Member, sheets: List<Int>, s1_b: Int }
+// The ids of the sheets S-1, S-2 and S-3, and of S-1's revision B.
+pub const s1 = 1
+pub const s2 = 2
+pub const s3 = 3
+pub const s1_b = 4
 
 // Transmittal 1 sent A of S-1 and S-2 to Rae, Sam and Tom, and 2 sent A of S-3 to Sam. Rae
-// acknowledged 1, and then B of S-1 and S-3 were approved.
-pub fn with_trial(scene: fn(Trial)) {
-  with_server(() => {
-    project = add_project("Bridge")
-    drafter = add_member(project, "Dee", Roles { drafter: true })
-    cho = add_member(project, "Cho", Roles { checker: true, manager: true })
-    [rae, sam, tom, uma] = ["Rae", "Sam", "Tom", "Uma"].map(
-      name => add_member(project, name, Roles { recipient: true })
-    ) else panic("there are four")
-    team = Team { manager: cho, drafter, checker: cho, rae, sam }
-
+// acknowledged 1, and then B of S-1 and S-3 were approved. Uma has been sent nothing.
+pub fn with_trial(scene: fn(Team)) {
+  with_team(team => {
+    Team { drafter, rae, sam, tom, .. } = team
     sheets = ["S-1", "S-2", "S-3"].map(number => drafter.add_sheet(number).int_at("id"))
+    expect sheets == [s1, s2, s3]
+
     a = sheets.map(sheet => team.release(sheet, "A"))
     expect drafter.issue(a[..2], [rae.id(), sam.id(), tom.id()]).int_at("id") == 1
     expect drafter.issue(a[2..], [sam.id()]).int_at("id") == 2
     expect rae.acknowledge(1).status() == 200
-    s1_b = team.release(sheets[0], "B")
-    _ = team.release(sheets[2], "B")
-    scene(Trial { team, tom, uma, sheets, s1_b })
+    expect team.release(s1, "B") == s1_b
+    _ = team.release(s3, "B")
+    scene(team)
   })
 }
 
@@ -53,11 +50,11 @@ data Addressee is Json { name: Text }
 data Transmittal is Json { number: Int, items: List<Item>, recipients: List<Addressee> }
 
 // What a catch-up issued, with each transmittal as in "3: S-1 B to Rae, Tom".
-pub fn Trial.issued(self, reply: Reply) -> List<Text> {
+pub fn issued(team: Team, reply: Reply) -> List<Text> {
   expect reply.status() == 200
   List.filled_by(reply.int_at("transmittals.size"), i => {
     id = reply.int_at("transmittals.{i}.id")
-    shown = json.decode<Transmittal>(@team.drafter.get("/transmittals/{id}").body)
+    shown = json.decode<Transmittal>(team.drafter.get("/transmittals/{id}").body)
     items = shown.items.map(item => "{item.sheet_number} {item.label}").join(", ")
     names = shown.recipients.map(person => copy person.name).join(", ")
     "{shown.number}: {items} to {names}"

@@ -6,9 +6,7 @@ import server/scenarios
 import server/test_db
 import ./access { Roles }
 import ./database
-import ./helpers {
-  Member, Person, add_member, add_project, admin, old_member, test_keys, with_server, with_token,
-}
+import ./helpers { Member, add_member, add_project, admin, old_member, test_keys, with_server }
 import ./main
 
 with scenarios
