@@ -37,6 +37,11 @@ pub data Person { id: Int, client: TestClient }
 
 pub fn add_person(name: Str) -> Person {
   id = admin().post("/admin/accounts", json.object().put("name", name).finish()).int_at("id")
+  sign_in(id, name)
+}
+
+// Has the administrator give that account a new token.
+pub fn sign_in(id: Int, name: Str) -> Person {
   token = admin().post("/admin/accounts/{id}/token", "").text_at("token")
   Person { id, client: with_token(name, token) }
 }
@@ -57,12 +62,6 @@ pub fn add_member(project: Int, name: Str, roles: Roles) -> Member {
   person = add_person(name)
   set_roles(project, person, roles)
   Member { person, project }
-}
-
-// Signs in a member of project 1 whom the database started with.
-pub fn old_member(id: Int) -> Member {
-  token = admin().post("/admin/accounts/{id}/token", "").text_at("token")
-  Member { person: Person { id, client: with_token("member-{id}", token) }, project: 1 }
 }
 
 pub fn Member.id(self) -> Int { @person.id }

@@ -6,91 +6,76 @@ import server/db { Schema }
 import server/scenarios
 import server/test_db
 import ./database
-import ./helpers { Member, old_member, test_keys }
-import ./main
+import ./helpers { Team, test_keys, with_saved_team }
+import ./old_builds { with_upgrade }
 
 with scenarios
 with Keys, keys.KeyChecks = test_keys()
-
-// Dee drafts, Cho checks and manages, and Rae and Sam receive.
-data Job { dee: Member, cho: Member, rae: Member, sam: Member }
 
 const a = 2
 const b = 1
 
 // The other program added S-101's revisions newest first, so B has the lower id.
 const imported: Sql = """
-  insert into account (name) values ('Dee'), ('Cho'), ('Rae'), ('Sam');
-  insert into project (name) values ('Bridge');
-  insert into member select 1, id, id = 2, id = 1, id = 2, id > 2 from account;
   insert into sheet (project_id, number, title) values (1, 'S-101', 'Deck plan');
   insert into revision
     (project_id, sheet_id, sequence, label, description, file_location, file_sha256, author_id)
-  values (1, 1, 2, 'B', '', 'b.pdf', repeat('b', 64), 1),
-    (1, 1, 1, 'A', '', 'a.pdf', repeat('a', 64), 1)
+  values (1, 1, 2, 'B', '', 'b.pdf', repeat('b', 64), 2),
+    (1, 1, 1, 'A', '', 'a.pdf', repeat('a', 64), 2)
   """
-
-// The migrations of the last build that misread imports.
-const old_steps = 36
-
-fn with_job(steps: [db.Step], inserts: [Sql], scene: fn(Job)) {
-  test_db.run(main.main, steps, inserts: inserts, () => {
-    scene(Job { dee: old_member(1), cho: old_member(2), rae: old_member(3), sam: old_member(4) })
-  })
-}
 
 // ## Revisions that were stored newest first
 
 data Line is Json { recipient_name: Text, state: Text, sent_label: Text, transmittal_id: Int }
 
-fn Job.lines(self) -> List<Text> {
-  json.decode<List<Line>>(@dee.get("/distribution").json_at("items"))
+fn sent_lines(team: Team) -> List<Text> {
+  json.decode<List<Line>>(team.drafter.get("/distribution").json_at("items"))
     .map(line => "{line.recipient_name} {line.state}, {line.sent_label} in {line.transmittal_id}")
 }
 
 test "a sheet whose revisions were stored newest first is caught up once" {
-  with_job(database.Migrations.steps, [imported], job => {
-    Job { dee, cho, rae, sam } = job
+  with_saved_team(database.Migrations.steps, [imported], team => {
+    Team { drafter: dee, checker: cho, manager, rae, sam, .. } = team
     expect cho.decide(a, "approved").text_at("label") == "A"
     expect rae.acknowledge(dee.issue([a], [rae.id(), sam.id()]).int_at("id")).status() == 200
     expect cho.decide(b, "approved").text_at("label") == "B"
-    expect job.lines() == ["Rae unsent, A in 1", "Sam unsent, A in 1"]
+    expect sent_lines(team) == ["Rae unsent, A in 1", "Sam unsent, A in 1"]
 
     expect dee.catch_up().int_at("transmittals.size") == 1
     expect dee.get("/transmittals/2").int_at("recipients.size") == 2
     expect rae.acknowledge(2).status() == 200
-    expect job.lines() == ["Rae acknowledged, B in 2", "Sam unacknowledged, B in 2"]
-    expect cho.get("/superseded-acknowledgments").int_at("items.size") == 0
+    expect sent_lines(team) == ["Rae acknowledged, B in 2", "Sam unacknowledged, B in 2"]
+    expect manager.get("/superseded-acknowledgments").int_at("items.size") == 0
     expect dee.catch_up().int_at("transmittals.size") == 0
   })
 }
 
 // What the old build saved in the test above, where its last catch-up issued B again.
 const sent_twice: Sql = """
-  insert into revision_check values (1, 2, 'approved', '', 2);
+  insert into revision_check values (1, 2, 'approved', '', 3);
   with cover as (
       insert into transmittal
         (project_id, number, subject, note, item_count, recipient_count, issued_by)
-      values (1, 1, 'Plans', '', 1, 2, 1)),
+      values (1, 1, 'Plans', '', 1, 2, 2)),
     items as (insert into item values (1, 1, 1, 2))
-  insert into delivery values (1, 1, 3), (1, 1, 4);
-  insert into revision_check values (1, 1, 'approved', '', 2);
+  insert into delivery values (1, 1, 4), (1, 1, 5);
+  insert into revision_check values (1, 1, 'approved', '', 3);
   with covers as (
       insert into transmittal
         (project_id, number, subject, note, item_count, recipient_count, issued_by)
-      values (1, 2, 'Revised', '', 1, 2, 1), (1, 3, 'Revised', '', 1, 2, 1)),
+      values (1, 2, 'Revised', '', 1, 2, 2), (1, 3, 'Revised', '', 1, 2, 2)),
     items as (insert into item values (1, 2, 1, 1), (1, 3, 1, 1))
-  insert into delivery values (1, 2, 3), (1, 2, 4), (1, 3, 3), (1, 3, 4);
-  insert into acknowledgment (project_id, transmittal_id, recipient_id) values (1, 1, 3), (1, 2, 3)
+  insert into delivery values (1, 2, 4), (1, 2, 5), (1, 3, 4), (1, 3, 5);
+  insert into acknowledgment (project_id, transmittal_id, recipient_id) values (1, 1, 4), (1, 2, 4)
   """
 
 test "one that an older build sent twice isn't sent a third time" {
-  with_job(database.Migrations.steps[..old_steps], [imported, sent_twice], job => {
-    expect job.lines() == ["Rae acknowledged, B in 3", "Sam unacknowledged, B in 3"]
-    expect job.dee.catch_up().int_at("transmittals.size") == 0
-    expect job.dee.get("/transmittals").int_at("items.size") == 3
+  with_upgrade(:before_import_fixes, [imported, sent_twice], team => {
+    expect sent_lines(team) == ["Rae acknowledged, B in 3", "Sam unacknowledged, B in 3"]
+    expect team.drafter.catch_up().int_at("transmittals.size") == 0
+    expect team.drafter.get("/transmittals").int_at("items.size") == 3
     for at, label in ["A", "B", "B"] {
-      issued = job.dee.get("/transmittals/{at + 1}")
+      issued = team.drafter.get("/transmittals/{at + 1}")
       expect issued.int_at("items.size") == 1 and issued.text_at("items.0.label") == label
       expect issued.int_at("recipients.size") == 2
     }
@@ -108,9 +93,9 @@ fn import_transmittal(first: Sql) {
         with cover as (
             insert into public.transmittal
               (project_id, number, subject, note, item_count, recipient_count, issued_by)
-            values (1, 1, 'Plans', '', 1, 1, 1)),
+            values (1, 1, 'Plans', '', 1, 1, 2)),
           items as (insert into public.item values (1, 1, 1, {a}))
-        insert into public.delivery values (1, 1, 3)
+        insert into public.delivery values (1, 1, 4)
         """))
     })
   }
@@ -122,13 +107,18 @@ const staging_table: Sql = """
   """
 const empty_path: Sql = "set local search_path = ''"
 
+fn expect_names_copied(team: Team) {
+  expect team.checker.decide(a, "approved").status() == 201
+  import_transmittal(if each(true, false) { staging_table } else { empty_path })
+  package = team.rae.get("/inbox/1")
+  expect package.text_at("items.0.sheet_number") == "S-101"
+  expect package.text_at("items.0.sheet_title") == "Deck plan"
+}
+
 test "an imported item has its sheet's number and title, on a new database or an upgraded one" {
-  steps = database.Migrations.steps
-  with_job(steps[..each(steps.size, old_steps)], [imported], job => {
-    expect job.cho.decide(a, "approved").status() == 201
-    import_transmittal(if each(true, false) { staging_table } else { empty_path })
-    package = job.rae.get("/inbox/1")
-    expect package.text_at("items.0.sheet_number") == "S-101"
-    expect package.text_at("items.0.sheet_title") == "Deck plan"
-  })
+  if each(false, true) {
+    with_upgrade(:before_import_fixes, [imported], team => expect_names_copied(team))
+  } else {
+    with_saved_team(database.Migrations.steps, [imported], team => expect_names_copied(team))
+  }
 }

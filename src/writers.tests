@@ -1,33 +1,25 @@
 // Nobody checks a revision whose file they registered on that sheet, then or earlier.
 import keys
 import sql
-import server/db { Schema }
 import server/scenarios
-import server/test_db
 import ./access { Roles }
-import ./database
-import ./helpers { Member, add_member, add_project, admin, old_member, test_keys, with_server }
-import ./main
+import ./helpers { Member, Team, admin, set_roles, sign_in, test_keys, with_team }
+import ./old_builds { with_upgrade }
 
 with scenarios
 with Keys, keys.KeyChecks = test_keys()
 
-// Dee, Eli and Fay draft and check, and Cho only checks.
-data Studio { dee: Member, eli: Member, fay: Member, cho: Member, s101: Int, s102: Int }
+// The ids of the sheets S-101 and S-102.
+const s101 = 1
+const s102 = 2
 
-fn with_studio(scene: fn(Studio)) {
-  with_server(() => {
-    project = add_project("bridge")
-    both = Roles { drafter: true, checker: true }
-    dee = add_member(project, "dee", both)
-    scene(Studio {
-      eli: add_member(project, "eli", both),
-      fay: add_member(project, "fay", both),
-      cho: add_member(project, "cho", Roles { checker: true }),
-      s101: dee.add_sheet("S-101").int_at("id"),
-      s102: dee.add_sheet("S-102").int_at("id"),
-      dee,
-    })
+// Dee checks too here, as Eli and Fay do, so that a file can have three writers who might.
+fn with_three_writers(scene: fn(Team)) {
+  with_team(team => {
+    dee = team.drafter
+    set_roles(dee.project, dee.person, Roles { drafter: true, checker: true })
+    expect ["S-101", "S-102"].map(number => dee.add_sheet(number).int_at("id")) == [s101, s102]
+    scene(team)
   })
 }
 
@@ -39,8 +31,8 @@ fn is_refused_as_writer(checker: Member, revision: Int) -> Bool {
 }
 
 test "a checker can't pass their own file once a colleague has registered it again" {
-  with_studio(studio => {
-    Studio { dee, eli, fay, cho, s101, .. } = studio
+  with_three_writers(team => {
+    Team { drafter: dee, eli, fay, checker: cho, .. } = team
     expect cho.decide(dee.register(s101, "A", "F").int_at("id"), "rejected").status() == 201
     again = eli.register(s101, "B", "F")
     expect again.status() == 201 and again.int_at("author_id") == eli.id()
@@ -56,8 +48,8 @@ test "a checker can't pass their own file once a colleague has registered it aga
 }
 
 test "a revision can have several writers, however many revisions came between" {
-  with_studio(studio => {
-    Studio { dee, eli, fay, cho, s101, .. } = studio
+  with_three_writers(team => {
+    Team { drafter: dee, eli, fay, checker: cho, .. } = team
     expect dee.register(s101, "A", "F").status() == 201
     expect fay.register(s101, "B", "G").status() == 201
     c = eli.register(s101, "C", "F").int_at("id")
@@ -70,8 +62,8 @@ test "a revision can have several writers, however many revisions came between" 
 }
 
 test "registering a file afterward doesn't make anyone a writer of an earlier revision" {
-  with_studio(studio => {
-    Studio { dee, eli, s101, .. } = studio
+  with_three_writers(team => {
+    Team { drafter: dee, eli, .. } = team
     a = dee.register(s101, "A", "F").int_at("id")
     b = eli.register(s101, "B", "F").int_at("id")
     expect eli.decide(a, "approved").status() == 201
@@ -80,8 +72,8 @@ test "registering a file afterward doesn't make anyone a writer of an earlier re
 }
 
 test "another sheet or another file doesn't make anyone a writer" {
-  with_studio(studio => {
-    Studio { dee, eli, s101, s102, .. } = studio
+  with_three_writers(team => {
+    Team { drafter: dee, eli, .. } = team
     by_dee = dee.register(s101, "A", "F").int_at("id")
     by_eli = eli.register(s102, "A", "F").int_at("id")
     expect dee.decide(by_eli, "approved").status() == 201
@@ -91,8 +83,8 @@ test "another sheet or another file doesn't make anyone a writer" {
 }
 
 test "a writer of a superseded revision is told that it's their own" {
-  with_studio(studio => {
-    Studio { dee, eli, fay, cho, s101, .. } = studio
+  with_three_writers(team => {
+    Team { drafter: dee, eli, fay, checker: cho, .. } = team
     expect dee.register(s101, "A", "F").status() == 201
     b = eli.register(s101, "B", "F").int_at("id")
     expect cho.decide(eli.register(s101, "C", "G").int_at("id"), "approved").status() == 201
@@ -102,8 +94,8 @@ test "a writer of a superseded revision is told that it's their own" {
 }
 
 test "the database refuses another program's check by an earlier writer" {
-  with_studio(studio => {
-    Studio { dee, eli, fay, s101, .. } = studio
+  with_three_writers(team => {
+    Team { drafter: dee, eli, fay, .. } = team
     expect dee.register(s101, "A", "F").status() == 201
     b = eli.register(s101, "B", "F").int_at("id")
     expect not dee.can_approve_in_database(b)
@@ -112,28 +104,27 @@ test "the database refuses another program's check by an earlier writer" {
   })
 }
 
-// The migrations up to check_is_not_by_an_earlier_author, and rows that could be saved until then.
-// Dee has approved Eli's B, which has the file of her own A. So does his C, which is pending.
-const old_steps = 31
+// An earlier build could save a name that nobody can see, and Dee's approval of Eli's B,
+// which has the file of her own A. So does his C, which is pending.
 const old_rows: Sql = """
-  insert into account (name) values ('Dee'), ('Eli'), (U&'!200B' uescape '!');
-  insert into project (name) values ('Bridge');
-  insert into member select 1, id, true, true, true, true from account;
+  insert into account (name) values (U&'!200B' uescape '!');
+  insert into member values (1, 10, true, true, true, true);
+  update member set checker = true where account_id = 2;
   insert into sheet (project_id, number, title) values (1, 'S-101', 'Deck plan');
   insert into revision
     (project_id, sheet_id, sequence, label, description, file_location, file_sha256, author_id)
   select 1, 1, sequence, label, '', 'deck.pdf', repeat('f', 64), author_id
-  from (values (1, 'A', 1), (2, 'B', 2), (3, 'C', 2)) old (sequence, label, author_id);
-  insert into revision_check values (1, 2, 'approved', '', 1)
+  from (values (1, 'A', 2), (2, 'B', 8), (3, 'C', 8)) old (sequence, label, author_id);
+  insert into revision_check values (1, 2, 'approved', '', 2)
   """
 
 test "what was saved before the rule stands, and a pending revision comes under it" {
-  test_db.run(main.main, database.Migrations.steps[..old_steps], inserts: [old_rows], () => {
-    (dee, nameless) = (old_member(1), old_member(3))
+  with_upgrade(:before_earlier_writers, [old_rows], team => {
+    (dee, nameless) = (team.drafter, Member { person: sign_in(10, "nameless"), project: 1 })
     b = dee.get("/revisions/2")
     expect b.text_at("status") == "current" and b.int_at("checker_id") == dee.id()
     expect dee.issue([2], [nameless.id()]).status() == 201
-    expect admin().get("/admin/accounts").text_at("items.2.name") == "\u{200B}"
+    expect admin().get("/admin/accounts").text_at("items.9.name") == "\u{200B}"
 
     expect is_refused_as_writer(dee, 3) and not dee.can_approve_in_database(3)
     expect nameless.decide(3, "approved").status() == 201
