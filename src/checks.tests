@@ -37,6 +37,22 @@ test "an approval supersedes the sheet's earlier revisions, and a rejection does
   })
 }
 
+test "a rejected revision keeps its check once it's superseded, and can't be checked again" {
+  with_team(team => {
+    sheet = team.drafter.add_sheet("S-101").int_at("id")
+    a = team.drafter.register(sheet, "A").int_at("id")
+    rejection = `{"verdict":"rejected","comment":"Wrong grid"}`
+    expect team.checker.post("/revisions/{a}/check", rejection).status() == 201
+    _ = team.release(sheet, "B")
+
+    shown = team.checker.get("/revisions/{a}")
+    expect shown.text_at("status") == "superseded" and shown.text_at("verdict") == "rejected"
+    expect shown.text_at("comment") == "Wrong grid"
+    refused = team.eli.decide(a, "approved")
+    expect refused.status() == 409 and refused.text_at("code") == "already_checked"
+  })
+}
+
 test "nobody checks a revision that they wrote, whatever roles they hold" {
   with_team(team => {
     every_role = Roles { manager: true, drafter: true, checker: true, recipient: true }

@@ -1,7 +1,7 @@
 import keys
 import server/scenarios
 import ./access { Roles }
-import ./helpers { Member, set_roles, test_keys }
+import ./helpers { Member, set_roles, test_keys, with_team }
 import ./old_builds { with_upgrade }
 import ./trial { opening_lines, with_trial }
 
@@ -78,5 +78,29 @@ test "someone has no lines while they aren't a recipient" {
     expect trial.lines(team.drafter) == opening_lines[..5]
     set_roles(tom.project, tom.person, Roles { recipient: true })
     expect trial.lines(team.drafter) == opening_lines
+  })
+}
+
+test "a revision that's entered late and approved replaces one with a later label" {
+  with_team(team => {
+    (dee, rae) = (team.drafter, team.rae)
+    sheet = dee.add_sheet("S-101").int_at("id")
+    c = team.release(sheet, "C")
+    expect rae.acknowledge(dee.issue([c], [rae.id()]).int_at("id")).status() == 200
+    _ = team.release(sheet, "B")
+
+    expect trial.lines(dee) == ["Rae S-101 unsent"]
+    listed = dee.get("/distribution")
+    expect listed.text_at("items.0.sent_label") == "C"
+    expect listed.text_at("items.0.current_label") == "B"
+
+    report = team.manager.get("/superseded-acknowledgments")
+    expect report.int_at("items.size") == 1 and report.int_at("items.0.recipient_id") == rae.id()
+    expect report.text_at("items.0.label") == "C"
+    expect report.text_at("items.0.replacement_label") == "B"
+    expect report.json_at("items.0.replacement_sent") == "false"
+
+    refused = dee.issue([c], [rae.id()])
+    expect refused.status() == 409 and refused.text_at("code") == "not_current"
   })
 }

@@ -54,6 +54,54 @@ test "a NUL is refused with its field's name, and nothing is saved" {
   })
 }
 
+// ## One past each limit
+
+test "a field that's past its limit is refused by name, and nothing is saved" {
+  with_team(team => {
+    Team { drafter: dee, checker: cho, rae, .. } = team
+    sheet = dee.add_sheet("S-101").int_at("id")
+    expect dee.issue([team.release(sheet, "A")], [rae.id()]).status() == 201
+    (b, c) = (team.release(sheet, "B"), dee.register(sheet, "C").int_at("id"))
+    revisions = "/sheets/{sheet}/revisions"
+    before = [revisions, "/transmittals"].map(path => dee.get(path).body)
+
+    (too_long, digest) = ("a".repeat(2001), "a".repeat(64))
+    for (field, label, description, file_location, file_sha256) in [
+      ("label", "D".repeat(17), "Deck", "deck.pdf", digest),
+      ("description", "D", too_long, "deck.pdf", digest),
+      ("file_location", "D", "Deck", too_long, digest),
+      ("file_sha256", "D", "Deck", "deck.pdf", "A".repeat(64)),
+    ] {
+      body = json.object()
+        .put("label", label)
+        .put("description", description)
+        .put("file_location", file_location)
+        .put("file_sha256", file_sha256)
+      expect is_refused_for(field, dee.post(revisions, body.finish()))
+    }
+
+    approval = json.object().put("verdict", "approved").put("comment", too_long).finish()
+    expect is_refused_for("comment", cho.post("/revisions/{c}/check", approval))
+
+    for note in [json.quote(too_long), "null"] {
+      cover = `"subject":"Plans","note":` + note
+      lists = "\"revision_ids\":[{b}],\"recipient_ids\":[{rae.id()}]"
+      expect is_refused_for("note", dee.post("/transmittals", "\{{cover},{lists}}"))
+      expect is_refused_for("note", dee.post("/distribution/catch-ups", "\{{cover}}"))
+    }
+
+    expect [revisions, "/transmittals"].map(path => dee.get(path).body) == before
+  })
+}
+
+test "a body may have 65,536 bytes, and no more" {
+  with_team(team => {
+    sheet = `{"number":"S-101","title":"Deck plan"}`
+    expect team.drafter.post("/sheets", sheet.pad_end(65_537)).status() == 413
+    expect team.drafter.post("/sheets", sheet.pad_end(65_536)).status() == 201
+  })
+}
+
 // ## Any text, in each field
 
 // Every field that takes text of the caller's own choosing.

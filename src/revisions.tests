@@ -1,6 +1,6 @@
 import keys
 import tasks
-import server/scenarios
+import server/scenarios { Reply }
 import ./helpers { add_team, test_keys, with_team }
 
 with scenarios
@@ -39,5 +39,30 @@ test "revisions that arrive together each get their own place" {
     sheet = drafter.add_sheet("S-101").int_at("id")
     places = tasks.map_index(4, i => drafter.register(sheet, "R{i}").int_at("sequence"))
     expect places.sorted() == [1, 2, 3, 4]
+  })
+}
+
+fn ids_in(page: Reply) -> List<Int> {
+  List.filled_by(page.int_at("items.size"), i => page.int_at("items.{i}.id"))
+}
+
+test "pending revisions are listed oldest first, and a page goes on from one that's left the list" {
+  with_team(team => {
+    (dee, cho) = (team.drafter, team.checker)
+    (s101, s102) = (dee.add_sheet("S-101").int_at("id"), dee.add_sheet("S-102").int_at("id"))
+    ids = [(s102, "A"), (s101, "A"), (s102, "B"), (s101, "B")].map(
+      ((sheet, label)) => dee.register(sheet, label).int_at("id")
+    )
+    first = cho.get("/pending-revisions?limit=3")
+    expect ids_in(first) == ids[..3]
+
+    expect cho.decide(ids[2], "approved").status() == 201
+    second = cho.get("/pending-revisions?limit=3&after={first.text_at("next")}")
+    expect ids_in(second) == [ids[3]] and not second.body.contains(`"next"`)
+    expect ids_in(cho.get("/pending-revisions")) == [ids[1], ids[3]]
+
+    for query in ["limit=0", "limit=201", "after=x"] {
+      expect cho.get("/pending-revisions?{query}").status() == 400
+    }
   })
 }

@@ -48,6 +48,24 @@ test "a drafter issues the project's own revisions to its own recipients, each n
   })
 }
 
+test "a refusal is about the recipients first, and then the first revision that can't go out" {
+  with_team(team => {
+    (dee, rae) = (team.drafter, team.rae.id())
+    sheet = dee.add_sheet("S-101").int_at("id")
+    (a, b) = (team.release(sheet, "A"), team.release(sheet, "B"))
+
+    for (reply, status, code) in [
+      (dee.issue([a, 999_999], [rae, team.checker.id()]), 422, "not_a_recipient"),
+      (dee.issue([a, 999_999], [rae]), 409, "not_current"),
+      (dee.issue([999_999, a], [rae]), 422, "unknown_revision"),
+    ] {
+      expect reply.status() == status and reply.text_at("code") == code
+    }
+
+    expect dee.issue([b], [rae]).int_at("number") == 1
+  })
+}
+
 test "a transmittal reads the same after its revisions are superseded and its recipients leave" {
   with_team(team => {
     sheets = ["S-102", "S-101"].map(number => team.drafter.add_sheet(number).int_at("id"))

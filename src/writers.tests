@@ -82,6 +82,20 @@ test "another sheet or another file doesn't make anyone a writer" {
   })
 }
 
+test "a writer stays with a renumbered sheet, and a new sheet that takes its number has none" {
+  with_team(team => {
+    Team { drafter: dee, checker: cho, eli, .. } = team
+    void = dee.add_sheet("S-101").int_at("id")
+    expect cho.decide(eli.register(void, "A", "F").int_at("id"), "rejected").status() == 201
+    expect dee.correct(void, "VOID").status() == 200
+    new = dee.add_sheet("S-101").int_at("id")
+
+    (on_new, on_void) = (dee.register(new, "A", "F"), dee.register(void, "B", "F"))
+    expect eli.decide(on_new.int_at("id"), "approved").status() == 201
+    expect is_refused_as_writer(eli, on_void.int_at("id"))
+  })
+}
+
 test "a writer of a superseded revision is told that it's their own" {
   with_three_writers(team => {
     Team { drafter: dee, eli, fay, checker: cho, .. } = team
@@ -104,8 +118,8 @@ test "the database refuses another program's check by an earlier writer" {
   })
 }
 
-// An earlier build could save a name that nobody can see, and Dee's approval of Eli's B,
-// which has the file of her own A. So does his C, which is pending.
+// An earlier build could save a name that nobody can see, and Dee's approval of Eli's B, which
+// has the file of her own A. So does his C, which is pending.
 const old_rows: Sql = """
   insert into account (name) values (U&'!200B' uescape '!');
   insert into member values (1, 10, true, true, true, true);

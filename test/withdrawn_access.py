@@ -6,12 +6,8 @@ either the request is refused, or the administrator waits until it's saved. This
 each way to lose access, and each place where a request can be held up. A read that's held up
 before it begins has to be refused too.
 """
-import contextlib
-import http.client
 import itertools
-import json
 import os
-import time
 from concurrent.futures import ThreadPoolExecutor
 
 from support.database import connect
@@ -41,17 +37,9 @@ def remove_roles(scene):
 
 def send_across(scene, withdraw, method, path, body):
     """Holds back the last byte until the administrator is answered. Returns both statuses."""
-    with contextlib.closing(http.client.HTTPConnection("127.0.0.1", server.port, 60)) as link:
-        sent = json.dumps(body).encode()
-        link.putrequest(method, path)
-        link.putheader("authorization", f"Bearer {scene.eve.token}")
-        link.putheader("content-type", "application/json")
-        link.putheader("content-length", len(sent))
-        link.endheaders(sent[:-1])
-        time.sleep(0.2)  # Time to be signed in. If that came later, the answer would be the same.
+    with server.hold_back_last_byte(scene.eve.token, method, path, body) as finish:
         refusal = withdraw(scene)
-        link.send(sent[-1:])
-        return link.getresponse().status, refusal
+        return finish(), refusal
 
 
 def held_in_its_body(scene, name, withdraw):

@@ -40,6 +40,9 @@ class Server:
     def __init__(self, port, schema=None):
         self.port, self.schema = port, schema
 
+    def connect(self):
+        return contextlib.closing(http.client.HTTPConnection("127.0.0.1", self.port, 60))
+
     def send(self, token, method, path, body=None, key=None):
         headers = {"content-type": "application/json"}
         if token:
@@ -47,12 +50,30 @@ class Server:
         if key:
             headers["idempotency-key"] = key
         sent = None if body is None else json.dumps(body, ensure_ascii=False).encode()
-        with contextlib.closing(http.client.HTTPConnection("127.0.0.1", self.port, 60)) as link:
+        with self.connect() as link:
             link.request(method, path, sent, headers)
             reply = link.getresponse()
             text = reply.read()
         is_json = "json" in reply.getheader("content-type", "")
         return reply.status, json.loads(text) if is_json else text
+
+    @contextlib.contextmanager
+    def hold_back_last_byte(self, token, method, path, body):
+        """Sends the rest, and gives a function that sends that byte and returns the status."""
+        sent = json.dumps(body).encode()
+        with self.connect() as link:
+            link.putrequest(method, path)
+            link.putheader("authorization", f"Bearer {token}")
+            link.putheader("content-type", "application/json")
+            link.putheader("content-length", len(sent))
+            link.endheaders(sent[:-1])
+            time.sleep(0.2)  # Time to be signed in.
+
+            def finish():
+                link.send(sent[-1:])
+                return link.getresponse().status
+
+            yield finish
 
     def call(self, token, method, path, body=None, key=None):
         status, reply = self.send(token, method, path, body, key)
