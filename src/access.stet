@@ -16,7 +16,7 @@ import server/owned
 import server/row_ids { Id }
 import server/tables
 import server/verbs
-import ./planning
+import ./planning { by_key }
 
 // Anyone who has an account.
 pub check User { me: auth.Owner }

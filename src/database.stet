@@ -289,8 +289,7 @@ pub Migrations is db.Schema {
         """,
     ).ignorable(),
 
-    // This is item_is_current, but looks each check up by its key. Postgres could make that rule's
-    // join by reading all of the project's checks, for every item.
+    // This is item_is_current, but looks each check up by its key, as planning.stet explains.
     db_rules.on_insert(
       "item_is_latest_approved",
       "item",
@@ -307,10 +306,8 @@ pub Migrations is db.Schema {
     ).ignorable(),
     db_rules.drop("item_is_current").ignorable(),
 
-    // Postgres expects every project to be of average size. If that's a row or so, reading a whole
-    // project looks as cheap as a lookup, even for a foreign key. This has it expect 10,000 rows in
-    // each table, however many projects there are, unless it has seen that none is so large. It
-    // only applies once statistics are gathered, so those that exist are gathered again.
+    // planning.stet says why. The setting only applies once statistics are gathered, so those that
+    // exist are gathered again.
     db.step(
       "expect_large_projects",
       """

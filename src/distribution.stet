@@ -7,6 +7,7 @@ import server/http
 import server/verbs { Verbs }
 import ./access { Identity, Office }
 import ./fields { Paging }
+import ./planning { by_key, own_step }
 import ./sheets
 
 pub fn add_routes(edit router: http.Router<Identity>) {
@@ -26,8 +27,8 @@ pub data LastSent is Row { recipient_id: Int, sheet_id: Int, transmittal_id: Int
 // id says nothing of its order, since another program may store them in any. `is_acknowledged` is
 // about the packages that have the current revision, and is null if they were sent none.
 //
-// The lateral joins work out one person at a time, in order, so that a page can stop once it's
-// full. `people` is a list, since Postgres sorts everyone's lines if it expects only one member.
+// This works out one person at a time, in order, so that a page can stop once it's full. `people`
+// is a list, since Postgres sorts everyone's lines if it expects only one member.
 pub fn last_sent(office: Office, people: [Int]) -> sql.Rows<LastSent> {
   """
     select person.id as recipient_id, sent.sheet_id, sent.transmittal_id,
@@ -49,11 +50,11 @@ pub fn last_sent(office: Office, people: [Int]) -> sql.Rows<LastSent> {
       left join lateral (
         select id from {access.acknowledgments(office)}
         where acknowledgment.transmittal_id = delivery.transmittal_id
-          and acknowledgment.recipient_id = delivery.recipient_id limit 1
+          and acknowledgment.recipient_id = delivery.recipient_id {by_key}
       ) acknowledgment on true
       join lateral (
         select sheet_id, revision_id from {access.items(office)}
-        where item.transmittal_id = delivery.transmittal_id offset 0
+        where item.transmittal_id = delivery.transmittal_id {own_step}
       ) item on true
       where delivery.recipient_id = person.id
       group by item.sheet_id
@@ -120,7 +121,6 @@ pub fn find_current(office: Office, edit tx: Tx, sheet_ids: [Int]) -> Map<Int, C
 
 data SentLabel is Row { transmittal_id: Int, sheet_id: Int, label: Text }
 
-// The lateral joins make each step a lookup by its key.
 fn find_sent_labels(office: Office, edit tx: Tx, page: [LastSent]) -> Map<(Int, Int), Text> {
   (transmittal_ids, sheet_ids) =
     (page.map(sent => sent.transmittal_id), page.map(sent => sent.sheet_id))
@@ -129,10 +129,10 @@ fn find_sent_labels(office: Office, edit tx: Tx, page: [LastSent]) -> Map<(Int, 
     from unnest({transmittal_ids}::bigint[], {sheet_ids}::bigint[]) sent (transmittal_id, sheet_id)
     join lateral (
       select revision_id from {access.items(office)}
-      where item.transmittal_id = sent.transmittal_id and item.sheet_id = sent.sheet_id limit 1
+      where item.transmittal_id = sent.transmittal_id and item.sheet_id = sent.sheet_id {by_key}
     ) item on true
     join lateral (
-      select label from {access.revisions(office)} where revision.id = item.revision_id limit 1
+      select label from {access.revisions(office)} where revision.id = item.revision_id {by_key}
     ) revision on true
     """)
   Map.of(found, sent => ((sent.transmittal_id, sent.sheet_id), sent.label))

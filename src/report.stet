@@ -7,6 +7,7 @@ import server/http
 import server/verbs { Verbs }
 import ./access { Identity, Manager, Office }
 import ./fields { Paging }
+import ./planning { by_key, own_step }
 import ./sheets
 
 pub fn add_routes(edit router: http.Router<Identity>) {
@@ -124,9 +125,6 @@ fn line_for(pair: Pair, sent: [Sent]) -> Line? {
 // ## The queries
 
 // A revision was current when it went out, so if it isn't now, it has been superseded.
-//
-// The lateral joins fix the order of the work. With plain joins, and no statistics yet for a
-// project, Postgres can work out what a person holds again for every sheet.
 fn pairs_behind(office: Office) -> sql.Rows<Pair> {
   """
     select person.id as recipient_id, person.name as recipient_name,
@@ -138,13 +136,13 @@ fn pairs_behind(office: Office) -> sql.Rows<Pair> {
       from {access.acknowledgments(office)}
       join lateral (
         select sheet_id, revision_id from {access.items(office)}
-        where item.transmittal_id = acknowledgment.transmittal_id offset 0
+        where item.transmittal_id = acknowledgment.transmittal_id {own_step}
       ) item on true
       where acknowledgment.recipient_id = person.id
       order by item.sheet_id, acknowledgment.id desc
     ) held on true
     join lateral (
-      select * from {sheets.with_current(office)} sheet where sheet.id = held.sheet_id limit 1
+      select * from {sheets.with_current(office)} sheet where sheet.id = held.sheet_id {by_key}
     ) sheet on true
     where held.revision_id not in (
       select current_revision_id from {sheets.with_current(office)} sheet
@@ -154,7 +152,6 @@ fn pairs_behind(office: Office) -> sql.Rows<Pair> {
     """
 }
 
-// These lateral joins make each step a lookup by its key, whatever Postgres guesses of the sizes.
 fn find_sent(office: Office, edit tx: Tx, pairs: [Pair]) -> List<Sent> {
   (recipient_ids, sheet_ids) =
     (pairs.map(pair => pair.recipient_id), pairs.map(pair => pair.sheet_id))
@@ -164,7 +161,7 @@ fn find_sent(office: Office, edit tx: Tx, pairs: [Pair]) -> List<Sent> {
     from unnest({recipient_ids}::bigint[], {sheet_ids}::bigint[]) pair (recipient_id, sheet_id)
     join lateral (
       select id, sequence, label from {access.revisions(office)}
-      where revision.sheet_id = pair.sheet_id offset 0
+      where revision.sheet_id = pair.sheet_id {own_step}
     ) revision on true
     join lateral (
       select item.transmittal_id, acknowledgment.id as acknowledgment_id,
@@ -173,12 +170,12 @@ fn find_sent(office: Office, edit tx: Tx, pairs: [Pair]) -> List<Sent> {
       join lateral (
         select 1 as found from {access.deliveries(office)}
         where delivery.transmittal_id = item.transmittal_id
-          and delivery.recipient_id = pair.recipient_id limit 1
+          and delivery.recipient_id = pair.recipient_id {by_key}
       ) delivery on true
       left join lateral (
         select id, acknowledged_at from {access.acknowledgments(office)}
         where acknowledgment.transmittal_id = item.transmittal_id
-          and acknowledgment.recipient_id = pair.recipient_id limit 1
+          and acknowledgment.recipient_id = pair.recipient_id {by_key}
       ) acknowledgment on true
       where item.revision_id = revision.id
       order by acknowledgment.id desc nulls last limit 1

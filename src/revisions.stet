@@ -9,6 +9,7 @@ import server/row_ids { Id }
 import server/verbs { Verbs }
 import ./access { Drafter, Identity, Office, Revisions, Sheets }
 import ./fields { FileLocation, Label, Paging, Remark, Sha256 }
+import ./planning { by_key, own_step }
 import ./rules { Standing, Status, Verdict }
 import ./sheets { Sheet }
 
@@ -44,31 +45,29 @@ const stored_columns: Sql = """
   """
 
 // This is for finding revisions by id. It may search a sheet's history again for each of them.
-// The lateral joins make each step a lookup by its key, whatever Postgres guesses of the sizes.
 fn stored(office: Office) -> sql.Rows<Stored> {
   """
     select {stored_columns}
     from {access.revisions(office)}
     join lateral (
-      select * from {sheets.with_current(office)} sheet where sheet.id = revision.sheet_id limit 1
+      select * from {sheets.with_current(office)} sheet where sheet.id = revision.sheet_id {by_key}
     ) sheet on true
     left join lateral (
-      select * from {access.checks(office)} where revision_check.revision_id = revision.id offset 0
+      select * from {access.checks(office)} where revision_check.revision_id = revision.id {by_key}
     ) revision_check on true
     """
 }
 
-// This is for lists. Each `offset 0` fixes the order of the work, so that a sheet's current
-// revision is found just once.
+// This is for lists. It finds each sheet's current revision just once.
 fn stored_under(office: Office, chosen: sql.Rows<Sheet>) -> sql.Rows<Stored> {
   """
     select {stored_columns}
-    from (select id, current_sequence from {chosen} sheet offset 0) sheet
+    from (select id, current_sequence from {chosen} sheet {own_step}) sheet
     join lateral (
-      select * from {access.revisions(office)} where revision.sheet_id = sheet.id offset 0
+      select * from {access.revisions(office)} where revision.sheet_id = sheet.id {own_step}
     ) revision on true
     left join lateral (
-      select * from {access.checks(office)} where revision_check.revision_id = revision.id offset 0
+      select * from {access.checks(office)} where revision_check.revision_id = revision.id {by_key}
     ) revision_check on true
     """
 }
@@ -83,7 +82,7 @@ pub fn find_standings(office: Office, edit tx: Tx, ids: [Int]) -> List<Standing>
     select revision.id, sheet_id, author_id, sequence, verdict, current_sequence
     from unnest({ids}::bigint[]) wanted (id)
     join lateral (
-      select * from {stored(office)} revision where revision.id = wanted.id limit 1
+      select * from {stored(office)} revision where revision.id = wanted.id {by_key}
     ) revision on true
     """)
 }

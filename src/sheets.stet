@@ -35,9 +35,8 @@ pub data Sheet is Row {
 
 pub Sheet is Json { writes_null = true }
 
-// Each sheet with its current revision, which is the latest that has been approved. Its check is
-// found by a subquery, since Postgres may make a join by reading all of the project's for each
-// sheet.
+// Each sheet with its current revision, which is the latest that has been approved. planning.stet
+// says why its check is found by a subquery, and not a join.
 pub fn with_current(office: Office) -> sql.Rows<Sheet> {
   """
     select sheet.id, sheet.number, sheet.title, latest.id as current_revision_id,

@@ -10,6 +10,7 @@ import server/row_ids { Id }
 import server/verbs { Verbs }
 import ./access { Accounts, Drafter, Identity, Item, Office, Transmittals }
 import ./fields { Name, Paging, RecipientIds, Remark, RevisionIds }
+import ./planning { by_key }
 import ./revisions
 import ./rules { IssueRefusal, Standing }
 
@@ -85,7 +86,7 @@ fn save_transmittal(
     from unnest({new.revision_ids}::bigint[]) wanted (id)
     join lateral (
       select revision.sheet_id from {access.revisions(drafter.office)}
-      where revision.id = wanted.id limit 1
+      where revision.id = wanted.id {by_key}
     ) revision on true
     """)
   tx.execute("""

@@ -18,7 +18,7 @@ fn described(seat: Seat, chosen: sql.Rows<Items>) -> sql.Rows<Item> {
       revision.label, revision.file_location, revision.file_sha256
     from {chosen}
     join lateral (
-      select * from {Revisions.readable(seat.project)} where revision.id = item.revision_id limit 1
+      select * from {Revisions.readable(seat.project)} where revision.id = item.revision_id {by_key}
     ) revision on true
     """
 }
