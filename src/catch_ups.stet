@@ -5,9 +5,10 @@ import server/http
 import server/row_ids { Id }
 import server/verbs { Verbs }
 import ./access { Drafter, Identity, Office, Transmittals }
-import ./distribution
 import ./fields { Name, NoQuery, RecipientIds, Remark, SheetIds }
+import ./line_states
 import ./packing { Need }
+import ./recipients
 import ./sheets
 import ./transmittals { Cover, NewTransmittal }
 
@@ -38,21 +39,17 @@ fn catch_up(
   new: NewCatchUp,
 ) -> http.Noted<db.NoNote, List<Id<Transmittals>>> {
   office = drafter.office
-  if new.recipient_ids is some(ids) { transmittals.check_recipients(office, edit tx, ids) }
+  if new.recipient_ids is some(ids) { recipients.check_each(office, edit tx, ids) }
   if new.sheet_ids is some(ids) { sheets.check_sheets(office, edit tx, ids) }
 
   needs = find_needs(office, edit tx, new)
   var needed = Set<Int>()
   for need in needs { needed.extend(need.sheet_ids) }
-  current = distribution.find_current(office, edit tx, needed.keys())
+  current = sheets.find_current(office, edit tx, needed.keys())
 
   var issued = List<Id<Transmittals>>()
   for package in packing.pack(needs, fields.max_recipients, fields.max_sheets) {
-    revision_ids = package.sheet_ids.map(id => {
-      sheet = current.get(id) else panic("a sheet that was sent has a current revision")
-      sheet.current_revision_id
-    })
-
+    revision_ids = package.sheet_ids.map(id => current.of_sent_sheet(id).current_revision_id)
     transmittal = NewTransmittal {
       subject: new.subject,
       note: new.note,
@@ -67,8 +64,8 @@ fn catch_up(
 }
 
 fn find_needs(office: Office, edit tx: Tx, new: NewCatchUp) -> List<Need> {
-  people: List<Int> = new.recipient_ids else distribution.find_recipients(office, edit tx)
-  var chosen = distribution.last_sent(office, people).where("state = 'unsent'")
+  people: List<Int> = new.recipient_ids else recipients.find_all(office, edit tx)
+  var chosen = line_states.for_people(office, people).where("state = 'unsent'")
   if new.sheet_ids is some(ids) { chosen = chosen.where("sheet_id = any({ids})") }
   tx.all<Need>("""
     select recipient_id, array_agg(sheet_id order by sheet_id) as sheet_ids

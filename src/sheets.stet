@@ -96,3 +96,19 @@ pub fn check_sheets(office: Office, edit tx: Tx, ids: [Int]) {
     fail error.new(422, "This project has no sheet {id}.", code: "unknown_sheet")
   }
 }
+
+pub data Current is Row { id: Int, number: Text, current_revision_id: Int, current_label: Text }
+pub type CurrentSheets { by_id: Map<Int, Current> }
+
+// Leaves out a sheet with no approved revision, which can't have been sent.
+pub fn find_current(office: Office, edit tx: Tx, ids: [Int]) -> CurrentSheets {
+  found = tx.all<Current>("""
+    select id, number, current_revision_id, current_label from {with_current(office)} sheet
+    where id = any({ids}) and current_revision_id is not null and current_label is not null
+    """)
+  CurrentSheets { by_id: Map.of(found, sheet => (sheet.id, sheet)) }
+}
+
+pub fn CurrentSheets.of_sent_sheet(self, id: Int) -> read Current {
+  @by_id.get(id) else panic("a sheet that was sent has a current revision")
+}

@@ -4,8 +4,8 @@ import server/db { Tx }
 import server/http
 import server/verbs { Verbs }
 import ./access { Drafter, Identity }
-import ./distribution
 import ./fields { NoQuery, SheetIds }
+import ./line_states
 import ./sheets
 
 pub fn add_routes(edit router: http.Router<Identity>) {
@@ -20,7 +20,7 @@ data Stopped is Json { stopped: Int }
 
 fn stop(drafter: Drafter, edit tx: Tx, _query: NoQuery, new: NewStop) -> Stopped {
   var chosen =
-    distribution.last_sent(drafter.office, [new.recipient_id]).where("state <> 'stopped'")
+    line_states.for_people(drafter.office, [new.recipient_id]).where("state <> 'stopped'")
   if new.sheet_ids is some(ids) {
     sheets.check_sheets(drafter.office, edit tx, ids)
     chosen = chosen.where("sheet_id = any({ids})")

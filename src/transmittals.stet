@@ -11,6 +11,7 @@ import server/verbs { Verbs }
 import ./access { Accounts, Drafter, Identity, Item, Office, Transmittals }
 import ./fields { Name, Paging, RecipientIds, Remark, RevisionIds }
 import ./planning { by_key }
+import ./recipients
 import ./revisions
 import ./rules { IssueRefusal, Standing }
 
@@ -39,19 +40,10 @@ pub data Cover is Json, Row {
 
 // The drafter holds the project's lock, so no approval can come between this check and the commit.
 pub fn issue(drafter: Drafter, edit tx: Tx, new: NewTransmittal) -> Created<Cover> {
-  check_recipients(drafter.office, edit tx, new.recipient_ids)
+  recipients.check_each(drafter.office, edit tx, new.recipient_ids)
   found = revisions.find_standings(drafter.office, edit tx, new.revision_ids)
   if rules.issue_refusal(new.revision_ids, found) is some(refusal) { fail error_for(refusal) }
   Created(save_transmittal(drafter, edit tx, new, found))
-}
-
-pub fn check_recipients(office: Office, edit tx: Tx, ids: [Int]) {
-  known = tx.all<Int>(
-    "select account_id from {access.members(office)} where recipient and account_id = any({ids})"
-  )
-  if ids.first_where(id => not known.has(id)) is some(id) {
-    fail error.new(422, "Account {id} isn't a recipient in this project.", code: "not_a_recipient")
-  }
 }
 
 fn error_for(refusal: IssueRefusal) -> error.Error {
@@ -112,12 +104,12 @@ data Transmittal is Json {
 fn show_transmittal(office: Office, edit tx: Tx, transmittal: Id<Transmittals>) -> Transmittal {
   cover = error.found(tx.find<Cover>(access.transmittals(office), transmittal))
   items = in_order(edit tx, access.contents(office, transmittal))
-  recipients = tx.all<Addressee>("""
+  addressees = tx.all<Addressee>("""
     select person.id, person.name from {access.deliveries(office)}
     join {access.member_names(office)} person on person.id = delivery.recipient_id
     where delivery.transmittal_id = {transmittal} order by person.id
     """)
-  Transmittal { cover: format.Flat(cover), items, recipients }
+  Transmittal { cover: format.Flat(cover), items, recipients: addressees }
 }
 
 pub fn in_order(edit tx: Tx, items: sql.Rows<Item>) -> List<Item> {
