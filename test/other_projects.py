@@ -7,7 +7,7 @@ from concurrent.futures import ThreadPoolExecutor, TimeoutError
 
 from support.database import connect
 from support.register import ADMIN, serve
-from support.scene import METHODS, Scene
+from support.scene import Scene
 from support.team import EVERY_ROLE, Team
 
 CROWD = 30  # more than the server has connections
@@ -103,10 +103,7 @@ def all_writes(scene):
     """Every write that has to wait for Eve's catch-up."""
     eve, roles = scene.eve, dict.fromkeys(EVERY_ROLE, True)
     return {
-        **{
-            name: (eve.send, METHODS.get(name, "POST"), path, body)
-            for name, (path, body) in reversed(scene.writes.items())
-        },
+        **{name: (eve.send, *write.request) for name, write in scene.writes.items()},
         "roles": (server.send, ADMIN, "PUT", f"/admin{scene.path}/members/{eve.id}", roles),
         "new token": (server.send, ADMIN, "POST", f"/admin/accounts/{eve.id}/token"),
         "revocation": revocation(eve),
@@ -117,15 +114,14 @@ def is_held_up(name, crowd):
     """With that many of one write waiting, Eve makes every write in another project."""
     busy = Scene(server)
     quiet = Scene(server, busy.eve)
-    elsewhere = [write for each, write in all_writes(quiet).items() if each in quiet.writes]
-    elsewhere.append(all_writes(quiet)["roles"])
     with catch_up_under_way(busy.eve, busy.rae):
         calls = start_waiting([all_writes(busy)[name]] * crowd)
         try:
             for scene in [quiet, busy]:
                 assert promptly(scene.eve.send, "GET", "/sheets") == 200
-            for write in elsewhere:
-                assert promptly(*write) in [200, 201, 204], write
+            for write in quiet.writes.values():
+                assert promptly(quiet.eve.send, *write.request) == write.status, write
+            assert promptly(*all_writes(quiet)["roles"]) == 204
 
             # Nor can a stranger tell that the project is there, by being kept waiting.
             stranger = quiet.drafter.token

@@ -12,11 +12,7 @@ from concurrent.futures import ThreadPoolExecutor
 
 from support.database import connect
 from support.register import ADMIN, serve
-from support.scene import METHODS, Scene
-
-# A write adds to the table of its name, unless this gives another.
-TABLES = {"catch-up": "transmittal", "correction": "sheet"}
-SAVED_ROWS = {"correction": "title = 'Corrected'"}
+from support.scene import Scene
 
 
 # Each of these returns the status that a later request gets.
@@ -42,12 +38,11 @@ def send_across(scene, withdraw, method, path, body):
         return finish(), refusal
 
 
-def held_in_its_body(scene, name, withdraw):
-    path, body = scene.writes[name]
-    return send_across(scene, withdraw, METHODS.get(name, "POST"), scene.path + path, body)
+def held_in_its_body(scene, write, withdraw):
+    return send_across(scene, withdraw, write.method, scene.path + write.path, write.body)
 
 
-def held_behind_another_write(scene, name, withdraw):
+def held_behind_another_write(scene, write, withdraw):
     database.run("begin")
     database.run("lock table sheet in share mode")
 
@@ -55,33 +50,45 @@ def held_behind_another_write(scene, name, withdraw):
     taken = {"number": "S-1", "title": "Deck"}
     ahead = pool.submit(scene.drafter.send, "POST", "/sheets", taken)
     database.wait_until_blocking(ahead)
-    return race(scene, name, withdraw, ahead=1)
+    return race(scene, write, withdraw, ahead=1)
 
 
-def held_as_it_saves(scene, name, withdraw):
+def held_as_it_saves(scene, write, withdraw):
     database.run("begin")
-    database.run(f"lock table {TABLES.get(name, name)} in share mode")
-    return race(scene, name, withdraw, ahead=0)
+    database.run(f"lock table {write.table} in share mode")
+    return race(scene, write, withdraw, ahead=0)
 
 
-def race(scene, name, withdraw, ahead):
+def race(scene, write, withdraw, ahead):
     """Returns the write's status, and the refusal if the administrator was answered first."""
-    path, body = scene.writes[name]
-    write = pool.submit(scene.eve.send, METHODS.get(name, "POST"), path, body)
-    database.wait_until_blocking(write, waiters=ahead + 1)
+    call = pool.submit(scene.eve.send, *write.request)
+    database.wait_until_blocking(call, waiters=ahead + 1)
     withdrawal = pool.submit(withdraw, scene)
     has_waited = database.comes_to_block(withdrawal, waiters=ahead + 2)
     database.run("commit")
     refusal = withdrawal.result()
-    status, reply = write.result()
+    status, reply = call.result()
 
-    # A catch-up's reply is read after its commit, and a waiting administrator may come between.
-    if has_waited and (name, status, reply.get("code")) == ("catch-up", 409, "already_done"):
-        return 200, None
+    # A waiting administrator may come between such a write's commit and its reply.
+    is_already_done = (status, reply.get("code")) == (409, "already_done")
+    if has_waited and write.replies_after_commit and is_already_done:
+        return write.status, None
     return status, None if has_waited else refusal
 
 
+def count_saved(write):
+    return int(database.run(f"select count(*) from {write.table} where {write.where}"))
+
+
 with connect() as database, serve(int(os.environ["PORT"])) as server, ThreadPoolExecutor() as pool:
+    # While she keeps her access, each write is saved, whether it's before or after each other one.
+    for order in [list, reversed]:
+        scene = Scene(server)
+        for name, write in order(scene.writes.items()):
+            before = count_saved(write)
+            status, _ = scene.eve.send(*write.request)
+            assert (status, count_saved(write) - before) == (write.status, 1), name
+
     wrong = []
     for name, withdraw, hold in itertools.product(
         Scene(server).writes,
@@ -89,12 +96,11 @@ with connect() as database, serve(int(os.environ["PORT"])) as server, ThreadPool
         [held_in_its_body, held_behind_another_write, held_as_it_saves],
     ):
         scene = Scene(server)
-        count = f"select count(*) from {TABLES.get(name, name)} where {SAVED_ROWS.get(name, True)}"
-        before = int(database.run(count))
-        status, refusal = hold(scene, name, withdraw)
-        saved = int(database.run(count)) - before
-        accepted = 200 if name in ["acknowledgment", "stop", "catch-up", "correction"] else 201
-        if (status, saved) != ((refusal, 0) if refusal else (accepted, 1)):
+        write = scene.writes[name]
+        before = count_saved(write)
+        status, refusal = hold(scene, write, withdraw)
+        saved = count_saved(write) - before
+        if (status, saved) != ((refusal, 0) if refusal else (write.status, 1)):
             wrong.append(f"{name}, {withdraw.__name__}, {hold.__name__}: {status}, saved {saved}")
 
     # Even a GET may have a body, which the server waits for.
