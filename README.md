@@ -1,23 +1,25 @@
 # Drawing transmittal revision register
 
-An HTTP service on Postgres that tracks drawing revisions, their independent checking, and exactly
-which sheets each recipient was sent and acknowledged.
+This is an HTTP service on Postgres for an engineering office. It records who was sent which drawing,
+so that nobody goes on building from an old one.
 
-## Running it
-It needs Postgres 14 or later, and makes its own tables. Any number of copies can share a database.
+A *drafter* registers each revision of a sheet, and a *checker* who didn't write it approves or
+rejects it. An approved revision is *current*, and *supersedes* the earlier ones. The drafter sends
+current revisions out in a *transmittal*, a numbered package that never changes, and each *recipient*
+acknowledges it. A *manager* can then ask who still holds a superseded revision. The drawing files
+stay in your own store.
+
+## Try it
+From this folder, build the server and start it on a development database. If it doesn't come up,
+server.log says why.
 
     stet build
     export ADMIN_TOKEN=$(openssl rand -hex 16)
-    kit/bin/with-database tmp/main &
+    kit/bin/with-database tmp/main 2> server.log &
+    until curl -sf -o /dev/null 127.0.0.1:8080/healthz; do sleep 1; done
 
-That starts a development database. For your own, set `DATABASE_URL` and run the program by itself.
-It listens on `HOST` and `PORT` (127.0.0.1:8080), and `HOSTS` lists the names that it answers to.
-
-To upgrade from a build that can't correct sheets, stop its copies first, since they would show a
-correction on transmittals that were already issued. They won't start again afterward. The first
-start takes about 3 seconds for 200,000 items in transmittals.
-
-Once it's ready, this takes a drawing from its drafter to its recipient, on a new database:
+In the same shell, take a drawing from its drafter to its recipient, and then revise it. The ids here
+are those of a new database.
 
     call() { curl -s -X "$2" "127.0.0.1:8080$3" -H "Authorization: Bearer $1" ${4:+--json "$4"}; echo; }
     hire() {
@@ -44,9 +46,11 @@ Once it's ready, this takes a drawing from its drafter to its recipient, on a ne
 
     revise B
     call $cho POST /projects/1/revisions/2/check '{"verdict": "approved"}'
-    call $cho GET /projects/1/superseded-acknowledgments  # Rae holds A, and hasn't been sent B
-    call $dee GET '/projects/1/distribution?state=unsent'
-    call $dee POST /projects/1/distribution/catch-ups '{"subject": "Revised"}'  # sends her B
+    call $cho GET /projects/1/superseded-acknowledgments
+    call $dee POST /projects/1/distribution/catch-ups '{"subject": "Revised"}'
+
+The manager's report shows that Rae holds A, with `"replacement_sent":false`. The last call sends her
+B, as transmittal 2. Stop the server with `kill $!`.
 
 ## Routes
 Send `Authorization: Bearer TOKEN`. The administrator's token is `ADMIN_TOKEN`, and they have no role
@@ -70,179 +74,95 @@ with the wrong role gets 403, and someone with none gets 404.
 | `GET /members` | office | Lists members and their roles |
 | `POST /sheets` | drafter | Adds a sheet, `{number, title}` |
 | `GET /sheets`, `/sheets/:sheet` | office | Shows sheets, with their current revisions |
-| `PATCH /sheets/:sheet` | drafter | Corrects `{number?, title?}`, which needs at least one, and shows the sheet |
+| `PATCH /sheets/:sheet` | drafter | Corrects `{number?, title?}` |
 | `POST /sheets/:sheet/revisions` | drafter | Registers `{label, file_location, file_sha256, description?}` |
 | `GET /sheets/:sheet/revisions`, `/revisions/:revision` | office | Shows revisions, with their checks. A `status` is `pending`, `current`, `rejected` or `superseded` |
-| `GET /pending-revisions` | office | Lists those that wait for a check |
+| `GET /pending-revisions` | office | Lists those that wait for a check, oldest first |
 | `POST /revisions/:revision/check` | checker | Records `{verdict, comment?}`, where the verdict is `approved` or `rejected` |
-| `POST /transmittals` | drafter | Issues `{subject, revision_ids, recipient_ids, note?}`, under the project's next number |
-| `GET /transmittals`, `/transmittals/:transmittal` | office | Lists them, newest first, or shows one with its items and recipients |
+| `POST /transmittals` | drafter | Issues `{subject, revision_ids, recipient_ids, note?}` |
+| `GET /transmittals`, `/transmittals/:transmittal` | office | Lists them, newest first, or shows one |
 | `GET /transmittals/:transmittal/acknowledgments` | office | Shows its items, and when each recipient accepted them |
-| `GET /inbox`, `/inbox/:transmittal` | recipient | Lists the caller's packages, or shows one with its items |
+| `GET /inbox`, `/inbox/:transmittal` | recipient | Lists the caller's packages, or shows one |
 | `POST /inbox/:transmittal/acknowledgment` | recipient | Acknowledges it, and shows what was accepted |
-| `GET /superseded-acknowledgments` | manager | Has a line for each recipient and sheet whose last acknowledged revision is superseded, with `replacement_sent` and `replacement_acknowledged` |
-| `GET /distribution` | office | Has a line for each present recipient and each sheet that they were ever sent, in order of those ids. Filter by any of `recipient_id`, `sheet_id` and `state` |
-| `POST /distribution/catch-ups` | drafter | Takes `{subject, note?, recipient_ids?, sheet_ids?}`, sends the current revision for each `unsent` line within those lists, and answers `{transmittals}` |
-| `POST /distribution/stops` | drafter | Stops the lines of `{recipient_id, sheet_ids?}`, and answers `{stopped}`, the count of those newly stopped |
+| `GET /superseded-acknowledgments` | manager | Reports each recipient and sheet whose last acknowledged revision is superseded, with `replacement_sent` and `replacement_acknowledged` |
+| `GET /distribution` | office | Lists who was sent which sheet. Filter by `recipient_id`, `sheet_id` or `state` |
+| `POST /distribution/catch-ups` | drafter | Takes `{subject, note?, recipient_ids?, sheet_ids?}`, and answers `{transmittals}` |
+| `POST /distribution/stops` | drafter | Takes `{recipient_id, sheet_ids?}`, and answers `{stopped}`, the count of lines newly stopped |
 
-- **A line of the distribution** has `recipient_id`, `recipient_name`, `sheet_id`, `sheet_number`,
-  `current_revision_id` and `current_label`. Its `transmittal_id` and `sent_label` are from the
-  latest transmittal that sent them the sheet. Its `state` is the first that fits of `stopped`,
-  `unsent` (they haven't been sent the current revision), `acknowledged` (they've acknowledged any
-  package that has it) and `unacknowledged`.
-- **A catch-up** issues ordinary transmittals, or none if there's nothing to send. People who need
-  exactly the same revisions share one, cut by id into runs of 200 people and 1,000 sheets. They're
-  numbered by their lowest recipient id, and then their lowest sheet id. A drafter who loses access
-  just as theirs is saved may get 409 `already_done`, which means that it went out.
-- **A stop** keeps catch-ups from sending that person that sheet, until a drafter sends it to them by
-  `POST /transmittals`. It works while they lack the role, and passes over a sheet that they were
-  never sent.
-- **A catch-up's or a stop's choices** go in the body. With any query parameter, such as the list's
-  `?recipient_id=`, it gets 400 and saves nothing.
-- **A correction** follows the rules for a new sheet, and frees the old number at once. A field
-  that's left out keeps its value, and a `null` gets 400. It needs no check and isn't a revision, so
-  it makes no line `unsent`. The list of sheets, the distribution, the report and later transmittals
-  have the new number and title. A transmittal that's already issued, with its packages and
-  acknowledgments, keeps the ones that it went out with.
-- **Drawing files** stay in your own store. A revision has its file's location and SHA-256, in
-  lower-case hex, so a recipient can tell that they have the right one. The server never fetches it.
-- **A revision's writers** can neither approve nor reject it. They're whoever registered it, which
-  is its `author_id`, and anyone who registered an earlier revision of that sheet with the same
-  SHA-256. A file that differs by one byte, or is put on another sheet, isn't recognized. Nor is one
-  person with two accounts, so only the administrator makes those.
-- **Sheet numbers and revision labels** are the drafter's, as on the title block. They're made of
-  A-Z, 0-9, `-`, `.` and `_`. A number is unique in its project, and a label in its sheet.
-- **Limits.** A transmittal has up to 1,000 revisions and 200 recipients. A catch-up's or a stop's
-  list has 1 to 1,000 different sheets, or 1 to 200 recipients. A label has up to 16 characters, a
-  sheet number 64, a name, title or subject 200, and other text 2,000. A request's address and headers
-  have up to 32 KiB together, or it gets 414 or 431.
-- **Text** is kept as sent. A name, title, subject or file location is refused if it has nothing but
-  white space, U+200B, U+200C, U+200D, U+2060 and U+FEFF. Any text with a NUL (U+0000) is refused.
-  Either way, the 400 names the `field`.
-- **A list** is `{items, next?}`, with up to 200 items. Ask for more with `?after=NEXT`, and for fewer
-  with `?limit=`.
-- **To retry a write safely,** send the same `Idempotency-Key` header, within a day.
-- **An error** is `{error, code?, field?}`. The register's own codes are `own_revision` (403);
-  `number_taken`, `label_taken`, `already_checked`, `superseded` and `not_current` (409); and
-  `unknown_revision`, `unknown_sheet` and `not_a_recipient` (422).
+A list is `{items, next?}`. Ask for more with `?after=NEXT`, and for fewer with `?limit=`. To retry a
+write safely, send the same `Idempotency-Key` header within a day.
 
-## What it doesn't do
-- **A correction tells nobody,** needs no check and leaves no record. Only later transmittals have the
-  new number and title, and the old ones are kept only in those that went out with them. To tell
-  holders of a new number, send the sheet again with a note.
-- **Writers go by the sheet, not its number,** so a new sheet that takes over a number starts with
-  none. Registering a file later makes nobody a writer of an earlier revision.
-- **An approval can't be withdrawn.** Only approving a later revision ends it.
-- **Labels aren't compared,** so an old revision that's entered late and approved becomes current.
-- **Someone who never acknowledged a sheet** is in the distribution, and not in the report.
-- **A sheet that's renumbered between two pages** of the list may be missed, or be on both.
-- **A stop for someone who was sent nothing,** or doesn't exist, gets `{"stopped": 0}`.
-- **A catch-up of some 10 million lines may get 500,** and so may a report on a sheet with thousands
-  of issued revisions. Ask for fewer people or lines at a time, by `recipient_ids`, `sheet_ids` or the
-  report's `?limit=`.
+An error is `{error, code?, field?}`. The register's own codes are `own_revision` (403);
+`number_taken`, `label_taken`, `already_checked`, `superseded` and `not_current` (409); and
+`unknown_revision`, `unknown_sheet` and `not_a_recipient` (422).
 
-## What's proved, and what isn't
-NOTES.md numbers the rules. A proof can't see what SQL does, so each is about the rows that a request
-was given. That the right rows are read and saved is only tested. That includes finding a sheet's
-latest approval, a revision's writers and the `unsent` lines, and keeping revisions and
-acknowledgments in order.
+## How it works
+**Revisions** are in the order that they were registered. Labels aren't compared, so an old revision
+that's entered late and approved becomes current. An approval can't be withdrawn, except by approving
+a later revision. Each revision names its file by location and SHA-256, in lower-case hex, and the
+server never fetches it.
 
-**Proved:**
-- *Rule 1.* No route saves a transmittal unless it found each of the revisions current, in the same
-  transaction.
-- *Rule 2.* A revision is current exactly when it's approved and no later one of its sheet is. An
-  approval makes it current, and supersedes just the earlier ones. A superseded revision stays so,
-  as long as no approval is removed, which the database checks.
-- *Rule 3.* No route saves a check unless it found, in the same transaction, that the checker isn't
-  one of the revision's writers, and that the revision is neither checked nor superseded. Writers go
-  by the sheet and not its number, so a new sheet that takes over a number starts with none.
-- *Rule 6.* For each person and sheet that the report looks at, there's a line just when the revision
-  that they last acknowledged is earlier than the current one. It names that acknowledgment, and
-  says truly whether they were sent the replacement, and have acknowledged it. That the report
-  misses nobody is only tested.
-- *Rule 8.* A catch-up's plan gives each person all the sheets that they were found to need, and no
-  others. No package in it is empty, or over the limits that it was planned for. It's only tested
-  that those are a transmittal's limits, that the plan is what goes out, and that nobody gets a sheet
-  twice. Who shares a package, and the packages' order, are only tested too.
-- *The lock.* A request asks for a project's lock before it decides on a transmittal, a catch-up or a
-  check, and before it saves a sheet, a correction, a revision, an acknowledgment, a stop or a change
-  of roles. It does both in one transaction. It's only tested that this is the right project's lock,
-  and that it makes changes take turns. So what happens when requests arrive at the same moment isn't
-  proved, for any rule.
+**A revision's writers** can't check it. They're its `author_id`, who registered it, and anyone who
+registered an earlier revision of that sheet with the same SHA-256. A later registration doesn't
+count. Nor does a file that differs by one byte or is on another sheet, even one that has taken over
+the number. One person with two accounts isn't recognized, so only the administrator makes accounts.
 
-**Checked as the server runs,** and the request fails with 500 if it isn't so:
-- A sheet's latest approval, as it was read, doesn't contradict the revision's own verdict.
-- Everyone whom the report's query picks is behind, by a second query and the proved function.
+**A correction** changes a sheet's number, its title or both, under the rules for a new sheet, and
+frees the old number at once. A field that's left out keeps its value, and a `null` gets 400. Issued
+transmittals keep the old number and title, and everything else shows the new ones. A correction needs
+no check, tells nobody and leaves no record, so to tell holders, send the sheet again with a note. A
+sheet that's renumbered between two pages of the list may be missed, or be on both.
 
-**Checked by the database on every commit,** whichever program writes, unless it turns triggers off:
-- What goes out is its sheet's current revision, and no new check is by one of the revision's
-  writers. If a program that skips the project's lock approves a revision while the server is
-  issuing the last one, the drafter may get a 500 and not a 409. Nothing goes out.
-- *Rule 4.* Revisions, checks, transmittals and acknowledgments are never changed or deleted, and
-  nothing is added to an issued transmittal. Each item is given its own copy of its sheet's number
-  and title as it's issued. A sheet keeps its id and its project, an account keeps its id and its
-  name, and neither is ever deleted.
-- *Rule 10.* No two sheets of a project have the same number.
-- Only someone who was sent a package has an acknowledgment of it, and only one.
+**The distribution** has a line for each present recipient and each sheet that they were ever sent, in
+order of those ids. So it has people who never acknowledged a sheet, whom the report leaves out. A
+line has `recipient_id`, `recipient_name`, `sheet_id`, `sheet_number`, `current_revision_id` and
+`current_label`. Its `transmittal_id` and `sent_label` are from the latest transmittal that sent them
+the sheet. Its `state` is the first that fits of `stopped`, `unsent` (they haven't been sent the
+current revision), `acknowledged` (they've acknowledged any package that has it) and `unacknowledged`.
 
-The database doesn't keep acknowledgments in order. Another program that adds one has to lock the
-recipient's row in `member` first, `for update`, or the report may take the wrong one for the last.
-Locking the row in `project` won't do, since the server's lock on a project is an advisory one.
+**A catch-up** sends the current revision for each `unsent` line within its lists, in ordinary
+transmittals. People who need exactly the same revisions share one, cut by id into runs of 200 people
+and 1,000 sheets. They're numbered by their lowest recipient id, and then their lowest sheet id. A
+drafter who loses access just as theirs is saved may get 409 `already_done`, which means that it went
+out.
 
-A sheet's revisions are ordered by their `sequence`, which another program has to give. It has to let
-the database choose each transmittal's `id`, since the latest is the one with the highest. Otherwise
-a line may show an earlier `sent_label`, and sending the sheet by hand may not end a stop.
+**A stop** keeps catch-ups from sending that person that sheet, until a drafter sends it by
+`POST /transmittals`. It works while they lack the role. It passes over a sheet that they were never
+sent, so a stop for someone who was sent nothing, or doesn't exist, gets `{"stopped": 0}`. A stop or a
+catch-up with any query parameter gets 400, since its choices go in the body.
 
-**Only tested:**
-- Sign-in, and each mix of roles on each of a project's routes.
-- *Rule 3.* That a revision's writers are all found, and nobody else is refused as one, against a
-  plain model in which files come round again. That a database with an older check by a writer
-  opens.
-- *Rule 4.* That a transmittal, its package and its acknowledgments read the same after a
-  correction, byte for byte, even if they were saved before sheets could be corrected.
-- That the database copies those names, and accepts and refuses the same writes, for a program whose
-  search path is empty or has tables of the same names, with the register in `public` or elsewhere.
-- *Rule 5.* A recipient's replies are the same, byte for byte, whatever is in other people's
-  packages, whoever else was sent theirs or has acknowledged it, and whether or not it's superseded.
-  Another project's replies don't depend on this one's packages. Gaps in ids and numbers do show how
-  many there are, and timing isn't compared.
-- *Rule 7.* Each write, held up in its body, in the queue or as it saves, while its caller loses
-  their token or their roles. A transmittal that races the removal of its recipient.
-- That a catch-up holds up no other project, even for its own drafter, while 30 of any one write are
-  waiting for it, or 700 acknowledgments. That a revocation which gives up leaves the token working.
-- That each field of free text keeps what it's sent, or refuses blank text or a NUL by name.
-- The whole report, the distribution, each catch-up, stop and correction, each transmittal's items,
-  each status and each inbox, against a plain model with two projects, changing roles, small pages
-  and revisions that are stored in any order.
-- *Rule 8.* Catch-ups that race each other, an approval, a stop or a transmittal, in simulation. All
-  but the last are raced on two real copies of the server too.
-- That a catch-up or a stop with any query string is refused, and saves nothing.
-- *Rule 8.* That a catch-up goes out whole or not at all, and once if it's retried, through crashes
-  and lost replies.
-- *Rule 9.* What ends a stop, and that one changes no transmittal, inbox or line of the report.
-- *Rule 10.* That when corrections and a new sheet race for a number, one gets it and the rest get
-  `number_taken`, in simulation and on two real copies of the server.
-- *Rule 11.* That a correction changes no status, stop or line's state. It saves both fields or
-  neither, through crashes and lost replies.
-- Approvals that race transmittals: in simulation, on two real copies of the server, and against a
-  program that skips the lock, at each isolation level.
-- Acknowledgments that race each other, an approval or the report, and one that's held uncommitted
-  while another tries to overtake it, where either may be another program's.
-- That a retried transmittal goes out once and whole, through crashes and lost replies.
-- That the report reads at most two rows for each item and recipient, on two projects of 1,000
-  sheets, with and without Postgres's statistics.
-- That a project's routes together read at most 100 rows for each of its revisions and items, on
-  three shapes of project, whether the statistics are missing, fresh or older than the project. The
-  three under /distribution are counted apart, and may read as many again.
-- That a large project's routes take at most three times their usual work beside up to 20,000 small
-  projects, whether the statistics are fresh or older than it.
+## Limits
+- A transmittal, or a list in a catch-up or a stop, has 1 to 1,000 different revisions or sheets, and
+  1 to 200 different recipients. A page has up to 200 items.
+- A sheet number has up to 64 characters and a label 16, from A-Z, 0-9, `-`, `.` and `_`. A number is
+  unique in its project, and a label in its sheet.
+- A name, title or subject has up to 200 characters, and other text 2,000. Text is kept as sent, but
+  can't have a NUL (U+0000). A name, title, subject or file location needs more than white space,
+  U+200B, U+200C, U+200D, U+2060 and U+FEFF. The 400 names the `field`.
+- A body over 65,536 bytes gets 413. An address and headers over 32 KiB together get 414 or 431.
+- A catch-up of some 10 million lines may get 500, and so may a report on a sheet with thousands of
+  issued revisions. Ask for less at a time, by `recipient_ids`, `sheet_ids` or the report's `?limit=`.
+- Gaps in ids and transmittal numbers may show how many packages others were sent.
 
-The report reads all of a project's acknowledgments. With 1,000 sheets that 200 recipients had each
-acknowledged 30 times, a page took about 2 seconds. So did a page about one sheet with 1,000
-revisions. Nothing limits how many a manager asks for at once, and 30 large ones held up other
-projects for 4 seconds.
+## Running it for an office
+Set `DATABASE_URL` to Postgres 14 or later, and `ADMIN_TOKEN` to at least 16 bytes. The server makes
+its own tables, and any number of copies can share them. It listens on `HOST` and `PORT`
+(127.0.0.1:8080), and `HOSTS` lists the names that it answers to.
 
-With 200,000 lines in the distribution, on four cores that Postgres shared:
+**Upgrading.** Stop any copies of a build that can't correct sheets first, since they would show
+corrections on issued transmittals. They won't start again afterward. The first start takes about 3
+seconds for 200,000 items in transmittals.
+
+**Waiting.** A catch-up has ten minutes to finish. The project's other writes wait for it, and get 503
+after 30 seconds. So does revoking or replacing its drafter's token, or changing a role in that
+project. **After a 503 the token or the role still works,** so try again until you get a 2xx.
+
+**Connections.** However many writes are waiting, a project's members hold two of a copy's database
+connections, and the administrator one for each project or token that they're changing. A copy has 14
+for those, unless you raise `SQL_POOL` from 16, so seven busy projects at once can use them up. Until
+then, other projects don't wait. A copy holds up to 4,096 requests at a time.
+
+**Timings.** These are for 200,000 lines in the distribution, on four cores that Postgres shared:
 
 | Request | Took | If each line had been sent 30 times |
 |-|-|-|
@@ -251,13 +171,73 @@ With 200,000 lines in the distribution, on four cores that Postgres shared:
 | A catch-up where 200 people each need a different 50 of 1,000 sheets | 1.3 s | 10 s |
 | A catch-up where they each need a different 999 | 12 s | |
 
-A catch-up has ten minutes to finish. The project's other writes wait for it, and get 503 after their
-usual 30 seconds. So does revoking or replacing its drafter's token, or changing a role in that
-project. **After a 503 the token or the role still works,** so try again until you get a 2xx.
+The report reads all of a project's acknowledgments. A page took about 2 seconds with each of those
+lines acknowledged 30 times, and so did a page about one sheet with 1,000 revisions. Nothing limits
+how many a manager asks for at once, and 30 large ones held up other projects for 4 seconds.
 
-Other projects don't wait. However many writes are waiting, a project's members hold two of a copy's
-database connections, and the administrator one for each project or token that they're changing. A
-copy has 14 for those, unless you raise `SQL_POOL` from 16, so seven busy projects at once can still
-use them up. It holds up to 4,096 requests at a time.
+## Importing with another program
+Another program may add rows straight to the database, so long as it leaves the triggers on. The
+database then checks the rules listed below, but these are up to that program:
 
-Most of the scripts in test/ need `psql`, and are skipped without it.
+- Give each revision its `sequence`, which orders a sheet's revisions. Their ids may be in any order.
+- Let the database choose each transmittal's `id`, since the latest is the one with the highest.
+  Otherwise a line may show an earlier `sent_label`, and sending the sheet by hand may not end a stop.
+- Before adding an acknowledgment, lock the recipient's row in `member`, `for update`, or the report
+  may take the wrong one for the last. The row in `project` won't do, since the server's lock on a
+  project is an advisory one.
+
+If it skips the project's lock and approves a revision while the server is issuing the last one, the drafter
+may get 500 and not 409. Nothing goes out.
+
+## What's proved, and what's only tested
+NOTES.md numbers the rules. `stet prove` checks the proofs, and `stet test --scripts` runs the tests.
+Most of the scripts need `psql`, and are skipped without it.
+
+**Proved.** A proof can't see what SQL does, so each is about the rows that a request was given.
+- No route saves a transmittal unless it found each of its revisions current, in the same transaction
+  (rule 1).
+- A revision is current exactly when it's approved and no later one of its sheet is. An approval
+  supersedes just the earlier ones, and they stay superseded as long as no approval is removed (rule 2).
+- No route saves a check unless it found, in the same transaction, that the checker isn't one of the
+  revision's writers, and that the revision is neither checked nor superseded (rule 3).
+- For each person and sheet that the report looks at, there's a line just when the revision that they
+  last acknowledged is earlier than the current one. It names that acknowledgment, and says truly
+  whether they were sent the replacement, and have acknowledged it (rule 6).
+- A catch-up's plan gives each person just the sheets that they were found to need. No package in it
+  is empty, or over the limits that it was planned for (rule 8).
+- A request asks for a project's lock before it decides on a transmittal, a catch-up or a check, and
+  before it saves a sheet, a correction, a revision, an acknowledgment, a stop or a change of roles. It
+  does both in one transaction.
+
+**Checked as the server runs.** A request gets 500 if a sheet's latest approval contradicts a
+revision's own verdict, or if the report's query picks someone who isn't behind.
+
+**Checked by the database,** on every commit and whichever program writes:
+- What goes out is its sheet's current revision, and no new check is by a writer (rules 1 and 3).
+- Revisions, checks, transmittals and acknowledgments are never changed or deleted, and nothing is
+  added to an issued transmittal. Each item gets its own copy of its sheet's number and title. A sheet
+  keeps its id and project, an account keeps its id and name, and neither is deleted (rule 4).
+- No two sheets of a project have the same number (rule 10).
+- Only someone who was sent a package has an acknowledgment of it, and only one.
+
+**Only tested:**
+- The right rows are read and saved. That includes finding a sheet's latest approval, a revision's
+  writers, the `unsent` lines and everyone who belongs in the report, and keeping revisions and
+  acknowledgments in order. Random requests are compared with a plain model.
+- A catch-up's plan is what goes out, within a transmittal's limits, shared and numbered as above, and
+  nobody gets a sheet twice.
+- The lock is the right project's, and makes changes take turns. So no rule is proved for requests
+  that arrive at the same moment. They're raced in simulation, on two real copies of the server, and
+  against a program that skips the lock.
+- Sign-in and each mix of roles reach just the routes above. A recipient's or another project's
+  replies are the same whatever others were sent, though timing isn't compared (rule 5).
+- Nothing is saved once a token or a role has ended (rule 7).
+- Through crashes and lost replies, a transmittal or a catch-up goes out whole or not at all, and once
+  if it's retried, and a correction saves both fields or neither.
+- Stops and corrections change only what they should (rules 9 and 11).
+- Earlier builds' databases open, with their checks and transmittals as they were. The database's own
+  checks hold whatever an importer's search path is.
+- A catch-up holds up no other project while 30 of any one write wait for it, or 700 acknowledgments.
+- On the large projects that are tried, the report reads at most two rows for each item and recipient.
+  The routes together read at most 100 for each revision and item, and those under /distribution as
+  many again. Beside up to 20,000 small projects, they take at most three times their usual work.
