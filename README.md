@@ -10,16 +10,15 @@ acknowledges it. A *manager* can then ask who still holds a superseded revision.
 stay in your own store.
 
 ## Try it
-From this folder, build the server and start it on a development database. If it doesn't come up,
+From this folder, build the server and start it on a new, temporary database. If it doesn't come up,
 server.log says why.
 
     stet build
     export ADMIN_TOKEN=$(openssl rand -hex 16)
-    kit/bin/with-database tmp/main 2> server.log &
+    DATA=$(mktemp -d) kit/bin/with-database tmp/main 2> server.log &
     until curl -sf -o /dev/null 127.0.0.1:8080/healthz; do sleep 1; done
 
-In the same shell, take a drawing from its drafter to its recipient, and then revise it. The ids here
-are those of a new database.
+In the same shell, take a drawing from its drafter to its recipient, and then revise it.
 
     call() { curl -s -X "$2" "127.0.0.1:8080$3" -H "Authorization: Bearer $1" ${4:+--json "$4"}; echo; }
     hire() {
