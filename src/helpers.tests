@@ -134,8 +134,9 @@ pub fn Member.with_key(self, key: Str) -> Member {
 }
 
 // ## The team
-// Every test but the model's has these people. The first three each have just the role that
-// they're named for. Rae, Sam, Tom and Uma are recipients, and Eli and Fay both draft and check.
+// A test that needs a project at work starts from these people. The first three each have just the
+// role that they're named for. Rae, Sam, Tom and Uma are recipients, and Eli and Fay both draft and
+// check.
 
 pub data Team {
   manager: Member,
